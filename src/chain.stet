@@ -1,0 +1,42 @@
+// The network of numbered stages that every wait is made of.
+
+import ./fraction { Fraction }
+
+// The chance of beginning in a stage.
+pub data Entry { stage: Size, chance: Fraction } where chance.is_positive()
+
+// A way out of a stage. The stage ends at the sum of its moves' rates, and takes each move in
+// proportion to its rate. A move to the number after the last stage finishes the wait.
+pub data Move { to: Size, rate: Fraction } where rate.is_positive()
+
+// Each stage has a move to a higher number. Following those moves leads to the finish, so no stage
+// is trapped, and a combination can't lose that without failing its proof.
+pub type Chain { pub readonly start: List<Entry>, pub readonly stages: List<List<Move>> }
+  claim @start.size > 0 and every entry in @start { entry.stage < @stages.size }
+  claim every stage, moves in @stages { leads_on(moves, stage, @stages.size) }
+
+// Whether the moves stay in the network, and one of them goes to a later stage or the finish.
+pub spec fn leads_on(moves: [Move], stage: Int, finish: Int) -> Bool {
+  (every move in moves { move.to <= finish }) and any move in moves { move.to > stage }
+}
+
+pub fn Chain.new(take start: List<Entry>, take stages: List<List<Move>>) -> Chain {
+  proved require start.size > 0 and every entry in start { entry.stage < stages.size }
+  proved require every stage, moves in stages { leads_on(moves, stage, stages.size) }
+
+  Chain { start, stages }
+}
+
+// The number of stages, which is also the number that stands for the finish.
+pub fn Chain.size(self) -> Size { @stages.size }
+
+// Returns stages that follow one another, and all end at the same rate.
+pub fn erlang(count: Size, rate: Fraction) -> Chain {
+  require count >= 1, rate.is_positive()
+
+  claim result.size() == count
+
+  var stages = List<List<Move>>()
+  for stage in 0..count { stages.push([Move { to: stage + 1, rate }]) }
+  Chain([Entry { stage: 0, chance: Fraction(1) }], stages)
+}
