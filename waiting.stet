@@ -6,13 +6,17 @@ import big { Integer }
 
 import ./src/chain { Chain }
 import ./src/fraction
+import ./src/named
 import ./src/problem { check_positive, check_size }
 import ./src/rates
 import ./src/solver
 
 pub type Fraction = fraction.Fraction
+pub type Branch = named.Branch
+pub type Stage = named.Stage
 pub type Invalid = problem.Invalid
 pub type TooManyStages = problem.TooManyStages
+pub type Trapped = problem.Trapped
 
 // The most stages that a call may build. The upper end is what the `graph` package can search.
 pub type StageLimit = Int where 1 <= it < 1 << 30
@@ -39,6 +43,19 @@ pub fn erlang(stages: Int, rate: Fraction, stage_limit: StageLimit = default_sta
   check_positive("the number of stages", Fraction(stages))
   check_size(Integer.from_int(stages), stage_limit)
   Wait { chain: chain.erlang(stages, rate) }
+}
+
+// Returns the wait that begins in one of the `start` stages, whose chances have to add up to 1.
+// Stages that can't be entered count toward the limit, and are then dropped.
+pub fn network(
+  start: [Branch],
+  stages: [Stage],
+  stage_limit: StageLimit = default_stage_limit,
+) -> Wait fails Invalid | TooManyStages | Trapped {
+  claim if succeeds { result.stage_count() <= stage_limit }
+
+  check_size(Integer.from_int(stages.size), stage_limit)
+  Wait { chain: named.to_chain(start, stages) }
 }
 
 pub fn Wait.stage_count(self) -> Size { @chain.size() }

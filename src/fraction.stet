@@ -49,7 +49,13 @@ pub fn Fraction.is_zero(self) -> Bool { @numerator.is_zero() }
 pub fn Fraction.is_positive(self) -> Bool {
   claim result == (@numerator.value() > 0)
 
-  not @numerator.negative and not @numerator.is_zero()
+  not @is_negative() and not @is_zero()
+}
+
+pub fn Fraction.is_negative(self) -> Bool {
+  claim result == (@numerator.value() < 0)
+
+  @numerator.negative and not @is_zero()
 }
 
 // Returns -1, 0 or 1, as this number is less than, equal to or greater than the other.
@@ -124,7 +130,10 @@ fn cancel(top: Integer, bottom: Integer) -> Canceled {
   claim result.bottom.value() * result.factor.value() == bottom.value()
 
   factor = top.magnitude.gcd(bottom.magnitude).to_integer()
-  if factor.to_int() == 1 { return Canceled { top, bottom, factor } }
+  if factor.to_int() == 1 {
+    return Canceled { top: copy top, bottom: copy bottom, factor }
+  }
+
   Canceled { top: divide_exactly(top, factor), bottom: divide_exactly(bottom, factor), factor }
 }
 

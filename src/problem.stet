@@ -11,13 +11,35 @@ pub TooManyStages is Shown {
   fn text(self) -> Text { "{@needed} stages are needed, and stage_limit is {@limit}" }
 }
 
+// The wait can get to this stage, and can never finish from there.
+pub data Trapped { stage: Text }
+
+pub Trapped is Shown {
+  fn text(self) -> Text {
+    "the wait might never finish, since stage \"{@stage}\" is trapped"
+  }
+}
+
 // A description that doesn't mean anything.
-pub type Invalid = not_positive(Text, Fraction)
+pub type Invalid =
+  | not_positive(Text, Fraction)  // What the number stands for, and its value.
+  | not_a_chance(Fraction)
+  | negative_rate(Text)
+  | duplicate_stage(Text)
+  | unknown_stage(Text)
+  | branches_exceed_one(Text)
+  | start_is_not_one(Fraction)
 
 pub Invalid is Shown {
   fn text(self) -> Text {
     match self {
       :not_positive(what, value) => "{what} is {value}, and has to be above 0"
+      :not_a_chance(value) => "{value} is given as a chance, and isn't from 0 to 1"
+      :negative_rate(stage) => "stage \"{stage}\" has a negative rate"
+      :duplicate_stage(stage) => "more than one stage is named \"{stage}\""
+      :unknown_stage(stage) => "no stage is named \"{stage}\""
+      :branches_exceed_one(stage) => "the chances after stage \"{stage}\" add up to more than 1"
+      :start_is_not_one(sum) => "the start's chances add up to {sum}, and have to add up to 1"
     }
   }
 }
@@ -32,4 +54,12 @@ pub fn check_positive(what: Str, value: Fraction) fails Invalid {
   claim succeeds == value.is_positive()
 
   if not value.is_positive() { fail :not_positive(what, value) }
+}
+
+pub fn check_chance(chance: Fraction) fails Invalid {
+  claim succeeds == (0 <= chance.numerator.value() <= chance.denominator.value())
+
+  if chance.is_negative() or chance.numerator.compare(chance.denominator) > 0 {
+    fail :not_a_chance(chance)
+  }
 }
