@@ -5,6 +5,7 @@ pub module
 import big { Integer }
 
 import ./src/chain { Chain }
+import ./src/fit { fit }
 import ./src/fraction
 import ./src/named
 import ./src/problem { check_positive, check_size }
@@ -43,6 +44,30 @@ pub fn erlang(stages: Int, rate: Fraction, stage_limit: StageLimit = default_sta
   check_positive("the number of stages", Fraction(stages))
   check_size(Integer.from_int(stages), stage_limit)
   Wait { chain: chain.erlang(stages, rate) }
+}
+
+// Returns a wait that has exactly this mean and this spread, which is its standard deviation. It
+// has the fewest stages that can: (mean / spread)^2, rounded up, or 2 if the spread is above the
+// mean.
+pub fn step(mean: Fraction, spread: Fraction, stage_limit: StageLimit = default_stage_limit) -> Wait
+    fails Invalid | TooManyStages {
+  claim if succeeds { result.stage_count() <= stage_limit }
+
+  check_positive("the spread", spread)
+  step_with_variance(mean, spread.mul(spread), stage_limit)
+}
+
+// The same as `step`, given the square of the spread.
+pub fn step_with_variance(
+  mean: Fraction,
+  variance: Fraction,
+  stage_limit: StageLimit = default_stage_limit,
+) -> Wait fails Invalid | TooManyStages {
+  claim if succeeds { result.stage_count() <= stage_limit }
+
+  check_positive("the mean", mean)
+  check_positive("the variance", variance)
+  Wait { chain: fit(mean, variance, stage_limit) }
 }
 
 // Returns the wait that begins in one of the `start` stages, whose chances have to add up to 1.
