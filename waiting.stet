@@ -8,8 +8,9 @@ import ./src/chain { Chain }
 import ./src/fit { fit }
 import ./src/fraction
 import ./src/named
-import ./src/problem { check_positive, check_size }
+import ./src/problem { check_chance, check_positive, check_size }
 import ./src/rates
+import ./src/serial
 import ./src/solver
 
 pub type Fraction = fraction.Fraction
@@ -26,7 +27,10 @@ pub const default_stage_limit = 10_000
 
 // A random length of time, which always comes to an end: a phase-type distribution. The unit of
 // time is whichever one its rates were given in.
-pub type Wait { chain: Chain }
+pub type Wait {
+  chain: Chain,
+  first_stage: Text = "stage 1",  // A stage that it can begin in, for a refusal to name.
+}
 
 // Returns a single stage, whose mean is 1 / rate.
 pub fn exponential(rate: Fraction) -> Wait fails Invalid {
@@ -80,8 +84,78 @@ pub fn network(
   claim if succeeds { result.stage_count() <= stage_limit }
 
   check_size(Integer.from_int(stages.size), stage_limit)
-  Wait { chain: named.to_chain(start, stages) }
+  built = named.to_chain(start, stages)
+  first = start.first_where(branch => branch.chance.is_positive()) else panic("it has a start")
+  Wait { chain: built, first_stage: first.to }
 }
+
+// Returns the wait for each of the parts in turn.
+pub fn sequence(parts: [Wait], stage_limit: StageLimit = default_stage_limit) -> Wait
+    fails Invalid | TooManyStages {
+  spec needed = parts.sum(part => part.stage_count())
+
+  claim succeeds == (parts.size > 0 and needed <= stage_limit)
+  claim if succeeds { result.stage_count() == needed }
+  claim if fails { serial.sequence never called }
+
+  [first, ..] = parts else fail Invalid.nothing_to_combine
+  check_size(Integer.from_int(parts.sum(part => part.stage_count())), stage_limit)
+  Wait { chain: serial.sequence(chains_of(parts)), first_stage: first.first_stage }
+}
+
+// Returns the wait for an attempt that's repeated until it succeeds, with the `pause` between one
+// attempt and the next. Whether an attempt fails doesn't depend on how long it took.
+pub fn retry(
+  attempt: Wait,
+  failure_chance: Fraction,
+  pause: Wait? = none,
+  stage_limit: StageLimit = default_stage_limit,
+) -> Wait fails Invalid | TooManyStages | Trapped {
+  spec needed = attempt.stage_count() + (pause?.stage_count() else 0)
+
+  claim succeeds
+    == (0 <= failure_chance.numerator.value() < failure_chance.denominator.value()
+      and needed <= stage_limit)
+  claim if succeeds { result.stage_count() == needed }
+  claim if fails { serial.retry never called }
+
+  check_chance(failure_chance)
+  if failure_chance.compare(Fraction(1)) == 0 { fail Trapped { stage: attempt.first_stage } }
+  check_size(Integer.from_int(attempt.stage_count() + (pause?.stage_count() else 0)), stage_limit)
+  Wait {
+    chain: serial.retry(attempt.chain, failure_chance, pause?.chain),
+    first_stage: attempt.first_stage,
+  }
+}
+
+// The same as `retry`, except that the wait also ends when the last of the `attempts` fails.
+pub fn retry_up_to(
+  attempts: Int,
+  attempt: Wait,
+  failure_chance: Fraction,
+  pause: Wait? = none,
+  stage_limit: StageLimit = default_stage_limit,
+) -> Wait fails Invalid | TooManyStages {
+  spec needed = attempts * attempt.stage_count() + (attempts - 1) * (pause?.stage_count() else 0)
+
+  claim succeeds
+    == (attempts >= 1
+      and 0 <= failure_chance.numerator.value() <= failure_chance.denominator.value()
+      and needed <= stage_limit)
+  claim if succeeds { result.stage_count() == needed }
+  claim if fails { serial.retry_up_to never called }
+
+  check_positive("the number of attempts", Fraction(attempts))
+  check_chance(failure_chance)
+  pauses = Integer.from_int(attempts - 1).mul_int(pause?.stage_count() else 0)
+  check_size(Integer.from_int(attempts).mul_int(attempt.stage_count()).add(pauses), stage_limit)
+  Wait {
+    chain: serial.retry_up_to(attempts, attempt.chain, failure_chance, pause?.chain),
+    first_stage: attempt.first_stage,
+  }
+}
+
+fn chains_of(waits: [Wait]) -> List<read Chain> { waits.map(wait => wait.chain) }
 
 pub fn Wait.stage_count(self) -> Size { @chain.size() }
 

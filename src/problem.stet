@@ -29,6 +29,7 @@ pub type Invalid =
   | unknown_stage(Text)
   | branches_exceed_one(Text)
   | start_is_not_one(Fraction)
+  | nothing_to_combine
 
 pub Invalid is Shown {
   fn text(self) -> Text {
@@ -40,6 +41,7 @@ pub Invalid is Shown {
       :unknown_stage(stage) => "no stage is named \"{stage}\""
       :branches_exceed_one(stage) => "the chances after stage \"{stage}\" add up to more than 1"
       :start_is_not_one(sum) => "the start's chances add up to {sum}, and have to add up to 1"
+      :nothing_to_combine => "a combination needs at least one wait"
     }
   }
 }

@@ -1,5 +1,5 @@
 // A slow and plain version of the mathematics, which shares only its fractions with the package.
-import waiting { Branch, Fraction, Stage }
+import waiting { Branch, Fraction, Stage, Wait, network }
 
 pub type Weight = Int where 0 <= it <= 2
 type Speed = Int where 1 <= it <= 5
@@ -21,6 +21,16 @@ pub fn Drawn.described(self) -> List<Stage> {
     rate: Fraction(@stages[i].rate.0, @stages[i].rate.1),
     next: List.filled_by(4, j => Branch { to: "{j}", chance: @chance(i, j) }),
   })
+}
+
+// The network, with a way to finish from each stage that would be trapped.
+pub fn Drawn.wait(self) -> Wait {
+  var mended = self
+  for stage in 0..4 {
+    if mended.is_trapped(stage) { mended.stages[stage].finish = 1 }
+  }
+
+  network(mended.start(), mended.described())
 }
 
 // A stage with no weights at all just finishes.

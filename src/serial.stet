@@ -1,0 +1,120 @@
+// Combinations that run one part at a time: sequences and retries. Each lays its parts' stages out
+// in a row, and points the moves that finished a part at whatever comes next.
+
+import ./chain { Chain, Entry, Move, leads_on }
+import ./fraction { Fraction }
+
+pub fn sequence(parts: [read Chain]) -> Chain {
+  require parts.size > 0
+
+  claim result.size() == parts.sum(part => part.size())
+
+  var layout = Layout { stages: [], finish: parts.sum(part => part.size()) }
+  for index, part in parts {
+    invariant layout.stages.size == parts[..index].sum(each => each.size())
+    invariant layout.finish == parts.sum(each => each.size())
+
+    after = layout.stages.size + part.size()
+    exits = if index + 1 < parts.size { start_at(parts[index + 1], after) } else { surely(after) }
+    layout.add(part, exits)
+  }
+
+  Chain(parts[0].start, take layout.stages)
+}
+
+// Repeats the attempt until one succeeds. The pause is laid out first, so that it leads on to the
+// attempt and only a failure goes back.
+pub fn retry(attempt: Chain, failure: Fraction, pause: read Chain?) -> Chain {
+  require Fraction(1).sub(failure).is_positive()
+
+  claim result.size() == attempt.size() + size_of(pause)
+
+  start = start_at(attempt, size_of(pause))
+  var layout = Layout { stages: [], finish: attempt.size() + size_of(pause) }
+  if pause is some(part) { layout.add(part, start) }
+
+  again = if pause is some(part) { part.start } else { attempt.start }
+  layout.add(attempt, on_failure(failure, again, layout.finish))
+  Chain(start, take layout.stages)
+}
+
+// Repeats the attempt until one succeeds or `count` have been made.
+pub fn retry_up_to(count: Size, attempt: Chain, failure: Fraction, pause: read Chain?) -> Chain {
+  require count >= 1
+
+  claim result.size() == count * attempt.size() + (count - 1) * size_of(pause)
+
+  round = attempt.size() + size_of(pause)
+  finish = (count - 1) * round + attempt.size()
+  var layout = Layout { stages: [], finish }
+  for made in 0..count - 1 {
+    invariant layout.stages.size == made * round and layout.finish == finish
+
+    after = layout.stages.size + attempt.size()
+    again = if pause is some(part) { start_at(part, after) } else { start_at(attempt, after) }
+    exits = on_failure(failure, again, finish)
+    prove (made + 1) * round <= (count - 1) * round
+    prove exits.size > 0 and exits[0].stage >= after
+    layout.add(attempt, exits)
+    if pause is some(part) { layout.add(part, start_at(attempt, after + part.size())) }
+  }
+
+  layout.add(attempt, surely(finish))
+  Chain(attempt.start, take layout.stages)
+}
+
+pub fn size_of(pause: read Chain?) -> Size {
+  if pause is some(part) { part.size() } else { 0 }
+}
+
+// The first stages of a chain that will have `finish` of them.
+type Layout { stages: List<List<Move>>, finish: Size }
+  claim every stage, moves in @stages { leads_on(moves, stage, @finish) }
+
+// Adds a part's stages, which take one of the exits where the part would have finished.
+fn Layout.add(edit self, part: Chain, exits: [Entry]) {
+  proved require every exit in exits { exit.stage <= @finish }
+  proved require any exit in exits { exit.stage >= @stages.size + part.size() }
+
+  claim @stages.size == old @stages.size + part.size() and @finish == old @finish
+
+  offset = @stages.size
+  for stage, moves in part.stages {
+    invariant @stages.size == offset + stage and @finish == old @finish
+    invariant every done, row in @stages { leads_on(row, done, @finish) }
+
+    @stages.push(moves.flat_map(move => if move.to < part.size() {
+      [Move { ..move, to: offset + move.to }].list()
+    } else {
+      exits.map(exit => Move { to: exit.stage, rate: move.rate.mul(exit.chance) })
+    }))
+  }
+}
+
+// How a part begins, if its first stage has the number `offset`.
+fn start_at(part: Chain, offset: Size) -> List<Entry> {
+  claim result.size > 0
+  claim every entry in result { offset <= entry.stage < offset + part.size() }
+
+  part.start.map(entry => Entry { ..entry, stage: offset + entry.stage })
+}
+
+fn surely(stage: Size) -> List<Entry> { [Entry { stage, chance: Fraction(1) }] }
+
+// The exits of an attempt that goes on to `again` if it fails, and otherwise finishes.
+fn on_failure(failure: Fraction, again: [Entry], finish: Size) -> List<Entry> {
+  claim every exit in result {
+    exit.stage == finish or any entry in again { entry.stage == exit.stage }
+  }
+
+  claim if again.size > 0 { result.size > 0 }
+
+  var exits = List<Entry>()
+  if failure.is_positive() {
+    exits = again.map(entry => Entry { ..entry, chance: failure.mul(entry.chance) })
+  }
+
+  success = Fraction(1).sub(failure)
+  if success.is_positive() { exits.push(Entry { stage: finish, chance: success }) }
+  exits
+}

@@ -1,0 +1,104 @@
+import waiting {
+  Branch, Fraction, Invalid, Stage, TooManyStages, Trapped, Wait, erlang, exponential, network,
+  retry, retry_up_to, sequence,
+}
+
+import ./model { Drawn }
+
+type Parts = List<Drawn> where 1 <= it.size <= 4
+type Fifths = Int where 0 <= it <= 5
+type Attempts = Int where 1 <= it <= 4
+
+test "a sequence's mean and variance are exactly the sums of its parts'" (drawn: Parts) {
+  parts = drawn.map(part => part.wait())
+  var mean = Fraction(0), variance = Fraction(0)
+  for part in parts {
+    mean = mean.add(part.mean())
+    variance = variance.add(part.variance())
+  }
+
+  wait = sequence(parts)
+  expect wait.mean() == mean and wait.variance() == variance
+}
+
+test "a tenth and two tenths make three tenths" {
+  expect sequence([exponential(Fraction(10)), exponential(Fraction(5))]).mean() == Fraction(3, 10)
+}
+
+test "a retry has the mean and the variance of a random sum" (
+  drawn: Drawn,
+  between: Drawn?,
+  fifths: Fifths,
+) {
+  attempt = drawn.wait()
+  pause = if between is some(part) { some(part.wait()) } else { none }
+  failure = Fraction(fifths, 6)
+  success = Fraction(6 - fifths, 6)
+
+  // After the first attempt, there's a round for each failure.
+  round = if pause is some(part) { sequence([part, attempt]) } else { attempt }
+  rounds = failure.div(success)
+  from_count = rounds.div(success).mul(round.mean()).mul(round.mean())
+
+  wait = retry(attempt, failure, pause)
+  expect wait.mean() == attempt.mean().add(rounds.mul(round.mean()))
+  expect wait.variance() == attempt.variance().add(rounds.mul(round.variance())).add(from_count)
+}
+
+test "a limited retry is a mixture of sequences" (
+  drawn: Drawn,
+  between: Drawn?,
+  fifths: Fifths,
+  attempts: Attempts,
+) {
+  attempt = drawn.wait()
+  pause = if between is some(part) { some(part.wait()) } else { none }
+  failure = Fraction(fifths, 5)
+
+  var expected = List.filled(3, Fraction(0)), parts: List<Wait> = [attempt], reached = Fraction(1)
+  for made in 1..=attempts {
+    ends_here = if made == attempts { reached } else { reached.mul(Fraction(5 - fifths, 5)) }
+    for i, moment in sequence(parts).moments(3) {
+      expected[i] = expected[i].add(ends_here.mul(moment))
+    }
+
+    reached = reached.mul(failure)
+    if pause is some(part) { parts.push(part) }
+    parts.push(attempt)
+  }
+
+  expect retry_up_to(attempts, attempt, failure, pause).moments(3) == expected
+}
+
+test "a retry that always fails is refused, naming a stage of the attempt" {
+  dial = network([Branch { to: "dial" }], [Stage { name: "dial", rate: Fraction(1) }])
+  plain = exponential(Fraction(1))
+  expect retry(dial, Fraction(1)) fails Trapped { stage: "dial" }
+  expect retry(sequence([dial, plain]), Fraction(1)) fails Trapped { stage: "dial" }
+  expect retry(plain, Fraction(1), pause: dial) fails Trapped { stage: "stage 1" }
+}
+
+test "sequences and retries refuse what means nothing" {
+  wait = exponential(Fraction(1))
+  odd = each(Fraction(-1, 2), Fraction(3, 2))
+  expect sequence([]) fails Invalid.nothing_to_combine
+  expect retry(wait, odd) fails Invalid.not_a_chance(odd)
+  expect retry_up_to(2, wait, odd) fails Invalid.not_a_chance(odd)
+  expect retry_up_to(0, wait, Fraction(1, 2)) fails Invalid.not_positive(
+    "the number of attempts",
+    _,
+  )
+}
+
+test "sequences and retries keep to the stage limit" {
+  three = erlang(3, Fraction(1))
+  two = erlang(2, Fraction(1))
+  half = Fraction(1, 2)
+  expect sequence([three, two], 5).stage_count() == 5
+  expect sequence([three, two], 4) fails TooManyStages { limit: 4, .. }
+  expect retry(three, half, two, 5).stage_count() == 5
+  expect retry(three, half, two, 4) fails TooManyStages { limit: 4, .. }
+  expect retry_up_to(3, three, half, two, 13).stage_count() == 13
+  expect retry_up_to(3, three, half, two, 12) fails TooManyStages { limit: 12, .. }
+  expect retry_up_to(Int.max_value(), three, half, two) fails TooManyStages { .. }
+}
