@@ -5,6 +5,7 @@ pub module
 import big { Integer }
 
 import ./src/chain { Chain }
+import ./src/concurrent { product }
 import ./src/fit { fit }
 import ./src/fraction
 import ./src/named
@@ -153,6 +154,58 @@ pub fn retry_up_to(
     chain: serial.retry_up_to(attempts, attempt.chain, failure_chance, pause?.chain),
     first_stage: attempt.first_stage,
   }
+}
+
+// Returns the wait for the first of the entrants to finish. Their numbers of stages multiply.
+pub fn race(entrants: [Wait], stage_limit: StageLimit = default_stage_limit) -> Wait
+    fails Invalid | TooManyStages {
+  spec needed = product(entrants.map(entrant => entrant.stage_count()))
+
+  claim succeeds == (entrants.size > 0 and needed <= stage_limit)
+  claim if succeeds { result.stage_count() == needed }
+  claim if fails { concurrent.race never called }
+
+  [first, ..] = entrants else fail Invalid.nothing_to_combine
+  check_size(multiply(entrants.map(entrant => entrant.stage_count())), stage_limit)
+  Wait { chain: concurrent.race(chains_of(entrants)), first_stage: first.first_stage }
+}
+
+// Returns the wait for all of the parts, when they begin together. Their numbers of stages
+// multiply, after 1 is added to each.
+pub fn parallel(parts: [Wait], stage_limit: StageLimit = default_stage_limit) -> Wait
+    fails Invalid | TooManyStages {
+  spec needed = product(parts.map(part => part.stage_count() + 1)) - 1
+
+  claim succeeds == (parts.size > 0 and needed <= stage_limit)
+  claim if succeeds { result.stage_count() == needed }
+  claim if fails { concurrent.parallel never called }
+
+  [first, ..] = parts else fail Invalid.nothing_to_combine
+  check_size(multiply(parts.map(part => part.stage_count() + 1)).sub_int(1), stage_limit)
+  Wait { chain: concurrent.parallel(chains_of(parts)), first_stage: first.first_stage }
+}
+
+// Returns each entrant's chance of winning their `race`, which has to fit the limit. There are no
+// ties, so the chances add up to 1.
+pub fn win_chances(
+  entrants: [Wait],
+  stage_limit: StageLimit = default_stage_limit,
+) -> List<Fraction> fails Invalid | TooManyStages {
+  whole = rates.exact(race(entrants, stage_limit).chain)
+  concurrent.win_chances(entrants.map(entrant => rates.exact(entrant.chain)), whole)
+}
+
+fn multiply(factors: [Int]) -> Integer {
+  claim result.value() == product(factors)
+
+  var found = Integer.from_int(1)
+  for index, factor in factors {
+    invariant found.value() == product(factors[..index])
+
+    found = found.mul_int(factor)
+  }
+
+  found
 }
 
 fn chains_of(waits: [Wait]) -> List<read Chain> { waits.map(wait => wait.chain) }

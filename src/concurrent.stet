@@ -1,0 +1,148 @@
+// Combinations whose parts run side by side: races and parallel waits. A stage of one is a pair of
+// its parts' stages, numbered `left * width + right`, and either part may be the next to move.
+
+import ./arithmetic { Arithmetic, total }
+import ./chain { Chain, Entry, Move, leads_on }
+import ./rates { Rates }
+import ./solver { Solver }
+
+// Returns the wait for the first of the entrants to finish.
+pub fn race(entrants: [read Chain]) -> Chain {
+  require entrants.size > 0
+
+  claim result.size() == product(entrants.map(entrant => entrant.size()))
+
+  var combined: Chain = copy entrants[0]
+  for index in 1..entrants.size {
+    invariant combined.size() == product(entrants.map(entrant => entrant.size())[..index])
+
+    combined = first_of(combined, entrants[index])
+  }
+
+  combined
+}
+
+// Returns the wait for the last of the parts to finish. Having finished is one more state for each
+// part, and the only combination of states that isn't a stage is the one where they all have.
+pub fn parallel(parts: [read Chain]) -> Chain {
+  require parts.size > 0
+
+  claim result.size() + 1 == product(parts.map(part => part.size() + 1))
+
+  var combined: Chain = copy parts[0]
+  for index in 1..parts.size {
+    invariant combined.size() + 1 == product(parts.map(part => part.size() + 1)[..index])
+
+    combined = last_of(combined, parts[index])
+  }
+
+  combined
+}
+
+pub spec fn product(factors: [Int]) -> Int {
+  last = factors.last() else return 1
+  product(factors[..factors.size - 1]) * last
+}
+
+// Returns each entrant's chance of finishing first, given the rates of their `race`. That's the
+// time that the race spends in each stage, times the rate at which the entrant finishes from there.
+pub fn win_chances<T: Arithmetic>(entrants: [Rates<T>], whole: Rates<T>) -> List<T> {
+  times = Solver<T>.new(whole).time_in_stages(whole.start)
+
+  var chances = List<T>(), width = times.size
+  for entrant in entrants {
+    size = entrant.moves.size
+    width /= size
+
+    var chance = T.whole(0)
+    for stage, time in times {
+      for move in entrant.moves[stage / width % size] {
+        if move.stage == size { chance = chance.plus(time.times(move.value)) }
+      }
+    }
+
+    chances.push(chance)
+  }
+
+  chances
+}
+
+fn first_of(left: Chain, right: Chain) -> Chain {
+  claim result.size() == left.size() * right.size()
+
+  width = right.size()
+  finish = left.size() * width
+  var stages = List<List<Move>>()
+  for i, left_moves in left.stages {
+    invariant stages.size == i * width
+    invariant every stage, moves in stages { leads_on(moves, stage, finish) }
+
+    for j, right_moves in right.stages {
+      invariant stages.size == i * width + j
+      invariant every stage, moves in stages { leads_on(moves, stage, finish) }
+
+      moves = left_moves.map(move => Move {
+        ..move,
+        to: if move.to == left.size() { finish } else { move.to * width + j },
+      })
+        + right_moves.map(move => Move {
+          ..move,
+          to: if move.to == width { finish } else { i * width + move.to },
+        })
+
+      stages.push(tidy(moves, stages.size, finish))
+    }
+  }
+
+  Chain(start_together(left, right, width), stages)
+}
+
+fn last_of(left: Chain, right: Chain) -> Chain {
+  claim result.size() + 1 == (left.size() + 1) * (right.size() + 1)
+
+  width = right.size() + 1
+  finish = left.size() * width + right.size()
+  var stages = List<List<Move>>()
+  for stage in 0..finish {
+    invariant stages.size == stage
+    invariant every done, moves in stages { leads_on(moves, done, finish) }
+
+    (i, j) = (stage / width, stage % width)
+    var moves = List<Move>()
+    if i < left.size() {
+      moves = left.stages[i].map(move => Move { ..move, to: move.to * width + j })
+    }
+
+    if j < right.size() {
+      moves.append(right.stages[j].map(move => Move { ..move, to: i * width + move.to }))
+    }
+
+    stages.push(moves)
+  }
+
+  Chain(start_together(left, right, width), stages)
+}
+
+fn start_together(left: Chain, right: Chain, width: Size) -> List<Entry> {
+  claim result.size > 0
+  claim every entry in result { entry.stage < (left.size() - 1) * width + right.size() }
+
+  left.start.flat_map(a => right.start.map(b => Entry {
+    stage: a.stage * width + b.stage,
+    chance: a.chance.mul(b.chance),
+  }))
+}
+
+// Merges the moves that finish, and drops those that go nowhere. Otherwise each stage of a race
+// would have some for every entrant, however few stages there are.
+fn tidy(moves: [Move], stage: Size, finish: Size) -> List<Move> {
+  claim if leads_on(moves, stage, finish) { leads_on(result, stage, finish) }
+
+  var kept = moves.filter(move => move.to != stage and move.to != finish)
+  if moves.any(move => move.to == finish) {
+    rates = moves.filter(move => move.to == finish).map(move => move.rate)
+    kept.push(Move { to: finish, rate: total(rates) })
+  }
+
+  kept
+}

@@ -1,0 +1,95 @@
+import waiting {
+  Fraction, Invalid, TooManyStages, erlang, exponential, parallel, race, retry, win_chances,
+}
+
+import ./model { Drawn }
+
+type Small = Int where 1 <= it <= 6
+
+test "single stages race at the sum of their rates, and win in proportion to them" (
+  a: Small,
+  b: Small,
+  c: Small,
+) {
+  entrants = [a, b, c].map(rate => exponential(Fraction(rate)))
+  expect race(entrants).moments(3) == exponential(Fraction(a + b + c)).moments(3)
+  expect win_chances(entrants) == [a, b, c].map(rate => Fraction(rate, a + b + c))
+}
+
+test "the last of four equal stages takes 1 + 1/2 + 1/3 + 1/4" {
+  wait = parallel(List.filled(4, exponential(Fraction(1))))
+  expect wait.mean() == Fraction(25, 12) and wait.variance() == Fraction(205, 144)
+}
+
+// Each stage that ends is the first entrant's with a fixed chance, so this is Pascal's problem.
+fn chance_of_points(needed: Int, other_needs: Int, chance: Fraction) -> Fraction {
+  if needed == 0 or other_needs == 0 { return Fraction(Int(needed == 0)) }
+  won = chance.mul(chance_of_points(needed - 1, other_needs, chance))
+  won.add(Fraction(1).sub(chance).mul(chance_of_points(needed, other_needs - 1, chance)))
+}
+
+test "two rows of stages race as in the problem of points" (
+  m: Small,
+  n: Small,
+  a: Small,
+  b: Small,
+) {
+  chances = win_chances([erlang(m, Fraction(a)), erlang(n, Fraction(b))])
+  expect chances[0] == chance_of_points(m, n, Fraction(a, a + b))
+  expect chances[1] == chance_of_points(n, m, Fraction(b, a + b))
+}
+
+test "the first and the last of two waits are those two waits, in some order" (a: Drawn, b: Drawn) {
+  both = [a.wait(), b.wait()]
+  first = race(both).moments(3)
+  last = parallel(both).moments(3)
+  for i in 0..3 {
+    expect first[i].add(last[i]) == both[0].moments(3)[i].add(both[1].moments(3)[i])
+  }
+
+  expect both.all(wait => first[0].compare(wait.mean()) < 0 and wait.mean().compare(last[0]) < 0)
+}
+
+test "somebody wins every race, and the order of the entrants doesn't matter" (
+  a: Drawn,
+  b: Drawn,
+  n: Small,
+) {
+  third = erlang(n, Fraction(2))
+  chances = win_chances([a.wait(), b.wait(), third])
+  expect chances[0].add(chances[1]).add(chances[2]) == Fraction(1)
+  expect chances.all(chance => chance.is_positive())
+  expect win_chances([third, a.wait(), b.wait()]) == [chances[2], chances[0], chances[1]]
+  expect win_chances([race([a.wait(), b.wait()]), third])[1] == chances[2]
+}
+
+test "a combination of one wait is that wait" (drawn: Drawn) {
+  wait = drawn.wait()
+  expect race([wait]).moments(2) == wait.moments(2)
+    and parallel([wait]).moments(2) == wait.moments(2)
+  expect win_chances([wait]) == [Fraction(1)]
+}
+
+test "a crowd of single stages races in one stage" {
+  crowd = List.filled(5000, retry(exponential(Fraction(2)), Fraction(1, 2)))
+  expect race(crowd).stage_count() == 1 and race(crowd).mean() == Fraction(1, 5000)
+}
+
+test "an empty race or parallel wait is refused" {
+  expect race([]) fails Invalid.nothing_to_combine
+  expect parallel([]) fails Invalid.nothing_to_combine
+  expect win_chances([]) fails Invalid.nothing_to_combine
+}
+
+test "races and parallel waits keep to the stage limit" {
+  both = [erlang(3, Fraction(1)), erlang(2, Fraction(1))]
+  expect race(both, 6).stage_count() == 6 and parallel(both, 11).stage_count() == 11
+  expect race(both, 5) fails TooManyStages { limit: 5, .. }
+  expect win_chances(both, 5) fails TooManyStages { limit: 5, .. }
+  expect parallel(both, 10) fails TooManyStages { limit: 10, .. }
+}
+
+test "a combination that could never be built is refused with its true size" {
+  message = "{race(List.filled(30, erlang(10, Fraction(1)))).stage_count()}" catch e { "{e}" }
+  expect message == "1{"0".repeat(30)} stages are needed, and stage_limit is 10000"
+}
