@@ -4,19 +4,22 @@ pub module
 
 import big { Integer }
 
+import ./src/arithmetic { Arithmetic, total }
 import ./src/chain { Chain }
 import ./src/concurrent { product }
 import ./src/fit { fit }
 import ./src/fraction
 import ./src/named
-import ./src/problem { check_chance, check_positive, check_size }
-import ./src/rates
+import ./src/problem { check_chance, check_positive, check_size, checked_float }
+import ./src/rates { Rates }
 import ./src/serial
 import ./src/solver
+import ./src/wide { Wide }
 
 pub type Fraction = fraction.Fraction
 pub type Branch = named.Branch
 pub type Stage = named.Stage
+pub type BeyondFloats = problem.BeyondFloats
 pub type Invalid = problem.Invalid
 pub type TooManyStages = problem.TooManyStages
 pub type Trapped = problem.Trapped
@@ -191,8 +194,19 @@ pub fn win_chances(
   entrants: [Wait],
   stage_limit: StageLimit = default_stage_limit,
 ) -> List<Fraction> fails Invalid | TooManyStages {
-  whole = rates.exact(race(entrants, stage_limit).chain)
-  concurrent.win_chances(entrants.map(entrant => rates.exact(entrant.chain)), whole)
+  concurrent.win_chances<Fraction>(chains_of(entrants), race(entrants, stage_limit).chain)
+}
+
+// The same as `win_chances`, in floats.
+pub fn float_win_chances(
+  entrants: [Wait],
+  stage_limit: StageLimit = default_stage_limit,
+) -> List<F64> fails Invalid | TooManyStages {
+  chances = concurrent.win_chances<Wide>(chains_of(entrants), race(entrants, stage_limit).chain)
+
+  // Rounding could take a near certainty above 1, and a share of the total can't be.
+  sum = total(chances)
+  chances.map(chance => chance.over(sum).to_float())
 }
 
 fn multiply(factors: [Int]) -> Integer {
@@ -223,5 +237,19 @@ pub fn Wait.variance(self) -> Fraction {
 pub fn Wait.moments(self, count: Size) -> List<Fraction> {
   claim result.size == count
 
-  solver.moments(rates.exact(@chain), count)
+  solver.moments(Rates<Fraction>.of(@chain), count)
+}
+
+// The `float_` calls work in floats throughout. Use them on a large network with loops, where an
+// exact answer can have thousands of digits and take minutes.
+pub fn Wait.float_mean(self) -> F64 fails BeyondFloats { @float_moments(1)[0] }
+
+pub fn Wait.float_variance(self) -> F64 fails BeyondFloats {
+  // Few digits cancel here, since a variance is at least mean^2 over the number of stages.
+  moments = @float_moments(2)
+  checked_float(moments[1] - moments[0] * moments[0])
+}
+
+pub fn Wait.float_moments(self, count: Size) -> List<F64> fails BeyondFloats {
+  solver.moments(Rates<Wide>.of(@chain), count).map(moment => checked_float(moment.to_float()))
 }

@@ -3,6 +3,7 @@
 import ./fraction { Fraction }
 
 pub trait Arithmetic: Copy + Owned {
+  from_fraction(number: Fraction) -> Self
   whole(n: Int) -> Self
   plus(self, other: Self) -> Self
   times(self, other: Self) -> Self
@@ -10,6 +11,7 @@ pub trait Arithmetic: Copy + Owned {
 }
 
 pub Fraction is Arithmetic {
+  fn from_fraction(number: Fraction) -> Fraction { number }
   fn whole(n: Int) -> Fraction { Fraction(n) }
   fn plus(self, other: Fraction) -> Fraction { @add(other) }
   fn times(self, other: Fraction) -> Fraction { @mul(other) }

@@ -44,19 +44,21 @@ pub spec fn product(factors: [Int]) -> Int {
   product(factors[..factors.size - 1]) * last
 }
 
-// Returns each entrant's chance of finishing first, given the rates of their `race`. That's the
+// Returns each entrant's chance of finishing first, given their `race`. That's the
 // time that the race spends in each stage, times the rate at which the entrant finishes from there.
-pub fn win_chances<T: Arithmetic>(entrants: [Rates<T>], whole: Rates<T>) -> List<T> {
-  times = Solver<T>.new(whole).time_in_stages(whole.start)
+pub fn win_chances<T: Arithmetic>(entrants: [read Chain], whole: Chain) -> List<T> {
+  rates = Rates<T>.of(whole)
+  times = Solver<T>.new(rates).time_in_stages(rates.start)
 
   var chances = List<T>(), width = times.size
   for entrant in entrants {
-    size = entrant.moves.size
+    moves = Rates<T>.of(entrant).moves
+    size = entrant.size()
     width /= size
 
     var chance = T.whole(0)
     for stage, time in times {
-      for move in entrant.moves[stage / width % size] {
+      for move in moves[stage / width % size] {
         if move.stage == size { chance = chance.plus(time.times(move.value)) }
       }
     }

@@ -20,6 +20,15 @@ pub Trapped is Shown {
   }
 }
 
+// The answer, or a number on the way to it, is too large or too small for a float.
+pub data BeyondFloats {}
+
+pub BeyondFloats is Shown {
+  fn text(self) -> Text {
+    "the answer needs numbers that are too large or too small for a float"
+  }
+}
+
 // A description that doesn't mean anything.
 pub type Invalid =
   | not_positive(Text, Fraction)  // What the number stands for, and its value.
@@ -64,4 +73,10 @@ pub fn check_chance(chance: Fraction) fails Invalid {
   if chance.is_negative() or chance.numerator.compare(chance.denominator) > 0 {
     fail :not_a_chance(chance)
   }
+}
+
+// Returns a number that should be above 0, unless it has overflowed or lost digits to underflow.
+pub fn checked_float(number: F64) -> F64 fails BeyondFloats {
+  if not (F64.smallest_normal() <= number <= F64.max_value()) { fail BeyondFloats {} }
+  number
 }

@@ -1,7 +1,6 @@
 // A chain's numbers, in the type that an answer is to be worked out in.
 
 import ./chain { Chain }
-import ./fraction { Fraction }
 import ./arithmetic { Arithmetic }
 
 // An item of a sparse vector.
@@ -11,10 +10,16 @@ pub data Term<T: Arithmetic> { stage: Size, value: T }
 // number after the last stage is the finish.
 pub data Rates<T: Arithmetic> { start: List<T>, moves: List<List<Term<T>>> }
 
-pub fn exact(chain: Chain) -> Rates<Fraction> {
-  var start = List.filled(chain.size(), Fraction(0))
-  for entry in chain.start { start[entry.stage] = start[entry.stage].add(entry.chance) }
+pub fn Rates.of(chain: Chain) -> Rates<T> {
+  var start = List.filled(chain.size(), T.whole(0))
+  for entry in chain.start {
+    start[entry.stage] = start[entry.stage].plus(T.from_fraction(entry.chance))
+  }
 
-  moves = chain.stages.map(moves => moves.map(move => Term { stage: move.to, value: move.rate }))
+  moves = chain.stages.map(moves => moves.map(move => Term {
+    stage: move.to,
+    value: T.from_fraction(move.rate),
+  }))
+
   Rates { start, moves }
 }
