@@ -14,6 +14,7 @@ import ./src/problem { check_chance, check_positive, check_size, checked_float }
 import ./src/rates { Rates }
 import ./src/serial
 import ./src/solver
+import ./src/timeline { Timeline }
 import ./src/wide { Wide }
 
 pub type Fraction = fraction.Fraction
@@ -252,4 +253,22 @@ pub fn Wait.float_variance(self) -> F64 fails BeyondFloats {
 
 pub fn Wait.float_moments(self, count: Size) -> List<F64> fails BeyondFloats {
   solver.moments(Rates<Wide>.of(@chain), count).map(moment => checked_float(moment.to_float()))
+}
+
+// Returns the chance of finishing by the deadline.
+pub fn Wait.chance_by(self, deadline: F64) -> F64 fails Invalid | BeyondFloats {
+  @chances_by([deadline])[0]
+}
+
+// The same for several deadlines, in any order, which share their work.
+pub fn Wait.chances_by(self, deadlines: [F64]) -> List<F64> fails Invalid | BeyondFloats {
+  var timeline = Timeline(@chain)
+  deadlines.map(deadline => timeline.at(deadline).finished)
+}
+
+// Returns the chance of missing the deadline. A tiny one keeps its digits, which
+// `1.0 - chance_by(deadline)` would lose.
+pub fn Wait.chance_after(self, deadline: F64) -> F64 fails Invalid | BeyondFloats {
+  var timeline = Timeline(@chain)
+  timeline.at(deadline).waiting
 }

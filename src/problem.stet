@@ -29,7 +29,7 @@ pub BeyondFloats is Shown {
   }
 }
 
-// A description that doesn't mean anything.
+// A description or a question that doesn't mean anything.
 pub type Invalid =
   | not_positive(Text, Fraction)  // What the number stands for, and its value.
   | not_a_chance(Fraction)
@@ -39,6 +39,7 @@ pub type Invalid =
   | branches_exceed_one(Text)
   | start_is_not_one(Fraction)
   | nothing_to_combine
+  | deadline_is_nan
 
 pub Invalid is Shown {
   fn text(self) -> Text {
@@ -51,6 +52,7 @@ pub Invalid is Shown {
       :branches_exceed_one(stage) => "the chances after stage \"{stage}\" add up to more than 1"
       :start_is_not_one(sum) => "the start's chances add up to {sum}, and have to add up to 1"
       :nothing_to_combine => "a combination needs at least one wait"
+      :deadline_is_nan => "the deadline isn't a number"
     }
   }
 }

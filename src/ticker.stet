@@ -1,0 +1,80 @@
+// Turns a chain into one that only moves at the ticks of a single random clock (uniformization).
+// The clock runs as fast as the fastest stage, and a slower stage sits most ticks out.
+//
+// A *state* has the chance of being in each stage, and then the chance of having finished.
+
+import math
+
+import ./arithmetic { Arithmetic, total }
+import ./chain { Chain }
+import ./poisson { negligible }
+import ./problem { checked_float }
+import ./rates { Rates }
+import ./wide { Wide }
+
+// The two add up to 1. Both are kept, so that each has all of its digits when it's tiny.
+pub data Chances { finished: F64, waiting: F64 }
+
+pub const surely_finished = Chances { finished: 1.0, waiting: 0.0 }
+
+// Scales away the drift that rounding has caused, which keeps both chances from 0 to 1.
+pub fn Chances.in_proportion(finished: F64, waiting: F64) -> Chances {
+  Chances { finished: finished / (finished + waiting), waiting: waiting / (finished + waiting) }
+}
+
+pub fn Chances.of(state: [F64]) -> Chances {
+  Chances.in_proportion(state[state.size - 1], math.sum(state[..state.size - 1]))
+}
+
+data Inflow { from: u32, chance: F64 }
+
+pub type Ticker {
+  pub readonly rate: F64,  // Ticks in a unit of time.
+  pub readonly start: List<F64>,
+  leaving: List<F64>,     // Each stage's chance of being left at a tick.
+  inflows: List<Inflow>,  // The moves into each stage in turn.
+  inflow_ends: List<Size>,
+}
+
+pub fn Ticker.new(chain: Chain) -> Ticker {
+  rates = Rates<Wide>.of(chain)
+  moves = List.filled_by(chain.size(), from => rates.moves[from].filter(move => move.stage != from))
+  speeds = moves.map(row => total(row.map(move => move.value)))
+  fastest = speeds.max_by(speed => speed.to_float()) else panic("a chain has a stage")
+
+  var arrivals = List.filled(chain.size() + 1, List<Inflow>())
+  for from, row in moves {
+    for move in row {
+      arrivals[move.stage].push(Inflow {
+        from: u32(from),
+        chance: move.value.over(fastest).to_float(),
+      })
+    }
+  }
+
+  var inflows = List<Inflow>(), inflow_ends = List<Size>()
+  for arrival in arrivals {
+    inflows.extend(arrival)
+    inflow_ends.push(inflows.size)
+  }
+
+  Ticker {
+    rate: checked_float(fastest.to_float()),
+    start: rates.start.map(chance => chance.to_float()) + [0.0],
+    leaving: speeds.map(speed => speed.over(fastest).to_float()) + [0.0],
+    inflows,
+    inflow_ends,
+  }
+}
+
+// Sets `after` to the state one tick on from `before`.
+pub fn Ticker.tick(self, before: [F64], edit after: [F64]) {
+  var begin = 0
+  for stage, end in @inflow_ends {
+    // Multiplying by a stored 1 - leaving would repeat one rounding error at every tick.
+    var chance = before[stage] - before[stage] * @leaving[stage]
+    for inflow in @inflows[begin..end] { chance += before[inflow.from] * inflow.chance }
+    after[stage] = if chance < negligible { 0.0 } else { chance }
+    begin = end
+  }
+}

@@ -1,0 +1,60 @@
+// The chance of having finished, as time goes on. That's the chance after each number of ticks,
+// weighted by how likely that number is. A Timeline keeps its work for the next question.
+
+import ./chain { Chain }
+import ./poisson
+import ./problem { Invalid }
+import ./ticker { Chances, Ticker, surely_finished }
+
+pub type Timeline {
+  ticker: Ticker,
+  history: List<Chances>,  // The chances after 0 ticks, after 1, and so on.
+  state: List<F64>,        // The state after the last of those.
+  scratch: List<F64>,
+}
+
+pub fn Timeline.new(chain: Chain) -> Timeline {
+  ticker = Ticker(chain)
+  Timeline {
+    history: [Chances.of(ticker.start)],
+    state: ticker.start,
+    scratch: ticker.start,
+    ticker,
+  }
+}
+
+pub fn Timeline.at(edit self, deadline: F64) -> Chances {
+  if deadline.is_nan() { fail Invalid.deadline_is_nan }
+  if deadline <= 0.0 { return Chances { finished: 0.0, waiting: 1.0 } }
+  if deadline == F64.infinity() { return surely_finished }
+  @after_ticks(deadline * @ticker.rate)
+}
+
+// Returns the chances at the time when `mean` ticks are expected.
+fn Timeline.after_ticks(edit self, mean: F64) -> Chances {
+  while F64(@history.size) <= poisson.fewest(mean) {
+    if @is_over() { return surely_finished }
+    @extend()
+  }
+
+  counts = poisson.counts(mean)
+  while @history.size < counts.first + counts.chances.size and not @is_over() { @extend() }
+
+  var finished = 0.0, waiting = 0.0
+  for i, chance in counts.chances {
+    // The history only stops short once the wait is over.
+    chances = @history.get(counts.first + i) else surely_finished
+    finished += chance * chances.finished
+    waiting += chance * chances.waiting
+  }
+
+  Chances.in_proportion(finished, waiting)
+}
+
+fn Timeline.is_over(self) -> Bool { @history[@history.size - 1].waiting == 0.0 }
+
+fn Timeline.extend(edit self) {
+  @ticker.tick(@state, edit @scratch)
+  swap(edit @state, edit @scratch)
+  @history.push(Chances.of(@state))
+}
