@@ -272,3 +272,15 @@ pub fn Wait.chance_after(self, deadline: F64) -> F64 fails Invalid | BeyondFloat
   var timeline = Timeline(@chain)
   timeline.at(deadline).waiting
 }
+
+// Returns the time by which `percent` of such waits have finished, so 50.0 gives the median. It has
+// to be at least 0 and below 100, since no time is certain to be enough.
+pub fn Wait.percentile(self, percent: F64) -> F64 fails Invalid | BeyondFloats {
+  @percentiles([percent])[0]
+}
+
+// The same for several percentiles, in any order, which share their work.
+pub fn Wait.percentiles(self, percents: [F64]) -> List<F64> fails Invalid | BeyondFloats {
+  var timeline = Timeline(@chain)
+  percents.map(percent => timeline.percentile(percent))
+}

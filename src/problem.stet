@@ -40,6 +40,7 @@ pub type Invalid =
   | start_is_not_one(Fraction)
   | nothing_to_combine
   | deadline_is_nan
+  | not_a_percent(F64)
 
 pub Invalid is Shown {
   fn text(self) -> Text {
@@ -53,6 +54,7 @@ pub Invalid is Shown {
       :start_is_not_one(sum) => "the start's chances add up to {sum}, and have to add up to 1"
       :nothing_to_combine => "a combination needs at least one wait"
       :deadline_is_nan => "the deadline isn't a number"
+      :not_a_percent(value) => "a percentile has to be at least 0 and below 100, and {value} isn't"
     }
   }
 }

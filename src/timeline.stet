@@ -3,8 +3,11 @@
 
 import ./chain { Chain }
 import ./poisson
-import ./problem { Invalid }
+import ./problem { BeyondFloats, Invalid, checked_float }
 import ./ticker { Chances, Ticker, surely_finished }
+
+// Below this, the chances that were dropped as negligible could move a percentile.
+const least_percent = 1e-200
 
 pub type Timeline {
   ticker: Ticker,
@@ -28,6 +31,39 @@ pub fn Timeline.at(edit self, deadline: F64) -> Chances {
   if deadline <= 0.0 { return Chances { finished: 0.0, waiting: 1.0 } }
   if deadline == F64.infinity() { return surely_finished }
   @after_ticks(deadline * @ticker.rate)
+}
+
+// Returns the time by which the chance of having finished is `percent` in 100.
+pub fn Timeline.percentile(edit self, percent: F64) -> F64 {
+  if not (0.0 <= percent < 100.0) { fail Invalid.not_a_percent(percent) }
+  if percent == 0.0 { return 0.0 }
+  if percent < least_percent { fail BeyondFloats {} }
+
+  // The steps are small, since each tick that's past the answer is wasted work.
+  var early = 0.0, late = 1.0
+  while not has_reached(@after_ticks(late), percent) { (early, late) = (late, late * 1.25) }
+
+  // Positive floats are in the order of their bits, so this finds an answer of any size.
+  var low = early.bits(), high = late.bits()
+  while high - low > 1 {
+    middle = low + (high - low) / 2
+    if has_reached(@after_ticks(F64.from_bits(middle)), percent) {
+      high = middle
+    } else {
+      low = middle
+    }
+  }
+
+  checked_float(F64.from_bits(high) / @ticker.rate)
+}
+
+// It compares the smaller of the two chances, since that has more digits.
+fn has_reached(chances: Chances, percent: F64) -> Bool {
+  if percent <= 50.0 {
+    chances.finished >= percent / 100.0
+  } else {
+    chances.waiting <= (100.0 - percent) / 100.0
+  }
 }
 
 // Returns the chances at the time when `mean` ticks are expected.
