@@ -78,3 +78,20 @@ pub fn Ticker.tick(self, before: [F64], edit after: [F64]) {
     begin = end
   }
 }
+
+// Returns the state after the time in which `mean` ticks are expected, which is at most 1.
+pub fn Ticker.advance(self, from: [F64], mean: F64) -> List<F64> {
+  require 0.0 <= mean <= 1.0
+
+  var state = copy from, scratch = copy from, mixed = List.filled(from.size, 0.0)
+  for weight in poisson.counts(mean).chances {
+    for i, chance in state { mixed[i] += weight * chance }
+    @tick(state, edit scratch)
+    swap(edit state, edit scratch)
+  }
+
+  mixed
+}
+
+// Roughly how many multiplications a tick takes.
+pub fn Ticker.tick_cost(self) -> Int { @inflows.size + @leaving.size }

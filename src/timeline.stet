@@ -2,6 +2,7 @@
 // weighted by how likely that number is. A Timeline keeps its work for the next question.
 
 import ./chain { Chain }
+import ./ladder { Ladder }
 import ./poisson
 import ./problem { BeyondFloats, Invalid, checked_float }
 import ./ticker { Chances, Ticker, surely_finished }
@@ -14,6 +15,7 @@ pub type Timeline {
   history: List<Chances>,  // The chances after 0 ticks, after 1, and so on.
   state: List<F64>,        // The state after the last of those.
   scratch: List<F64>,
+  ladder: Ladder = Ladder(),
 }
 
 pub fn Timeline.new(chain: Chain) -> Timeline {
@@ -68,8 +70,10 @@ fn has_reached(chances: Chances, percent: F64) -> Bool {
 
 // Returns the chances at the time when `mean` ticks are expected.
 fn Timeline.after_ticks(edit self, mean: F64) -> Chances {
+  // Even a distant deadline begins tick by tick, since the wait may be over long before it.
   while F64(@history.size) <= poisson.fewest(mean) {
     if @is_over() { return surely_finished }
+    if @has_ticked_enough() { return @ladder.after_ticks(@ticker, mean) }
     @extend()
   }
 
@@ -85,6 +89,12 @@ fn Timeline.after_ticks(edit self, mean: F64) -> Chances {
   }
 
   Chances.in_proportion(finished, waiting)
+}
+
+// Whether the ticks so far have cost about as much as a ladder does, which is the cube of the
+// number of stages. Changing over then takes at most about twice the time of the better way.
+fn Timeline.has_ticked_enough(self) -> Bool {
+  F64(@history.size) * F64(@ticker.tick_cost()) >= 2.0 * F64(@state.size).powi(3)
 }
 
 fn Timeline.is_over(self) -> Bool { @history[@history.size - 1].waiting == 0.0 }

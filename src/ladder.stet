@@ -1,0 +1,70 @@
+// Covers a long stretch of time by repeated squaring. It's for a wait with both fast and slow
+// stages, such as a millisecond and a month, which would take too many ticks one by one.
+
+import ./poisson { negligible }
+import ./problem { BeyondFloats }
+import ./ticker { Chances, Ticker, surely_finished }
+
+// Over more ticks than this, the chances that are dropped as negligible could add up to a wrong
+// answer.
+const most_ticks = 1e80
+
+// `rungs[k]` has a row for each stage: the state that it leads to in the time of 2^k ticks.
+pub type Ladder { rungs: List<List<List<F64>>> }
+
+pub fn Ladder.new() -> Ladder { Ladder { rungs: [] } }
+
+// Returns the chances at the time when `mean` ticks are expected.
+pub fn Ladder.after_ticks(edit self, ticker: Ticker, mean: F64) -> Chances fails BeyondFloats {
+  if mean > most_ticks {
+    if @after_ticks(ticker, most_ticks).waiting > 0.0 { fail BeyondFloats {} }
+    return surely_finished
+  }
+
+  var left = mean.floor(), level = 0
+  var state = ticker.advance(ticker.start, mean - left)
+  while left > 0.0 {
+    if level == @rungs.size { @add_rung(ticker) }
+    if @rungs[level].all(row => Chances.of(row).waiting == 0.0) { return surely_finished }
+    if left.floor_mod(2.0) == 1.0 { state = climb(state, @rungs[level]) }
+    left = (left / 2.0).floor()
+    level += 1
+  }
+
+  Chances.of(state)
+}
+
+fn Ladder.add_rung(edit self, ticker: Ticker) {
+  rung = if @rungs.last() is some(last) {
+    last.map(row => climb(row, last))
+  } else {
+    size = ticker.start.size
+    List.filled_by(
+      size - 1,
+      stage => ticker.advance(List.filled_by(size, i => F64(Int(i == stage))), 1.0),
+    )
+  }
+
+  @rungs.push(rung)
+}
+
+// Returns the state that this one leads to, over one rung's time.
+simd fn climb(state: [F64], rung: [List<F64>]) -> List<F64> {
+  var next = List.filled(state.size, 0.0)
+  next[rung.size] = state[rung.size]
+  for stage, row in rung {
+    chance = state[stage]
+    if chance == 0.0 { continue }
+
+    shares = row[..next.size]
+    for i in 0..next.size { next[i] += chance * shares[i] }
+  }
+
+  // Each squaring would double an error in the total, until it drowned the slow stages' rates.
+  sum = next.sum()
+  for edit chance in next {
+    chance = if chance < negligible { 0.0 } else { chance / sum }
+  }
+
+  next
+}
