@@ -1,0 +1,54 @@
+// Asks each question of waits that are at or near the default stage limit.
+import waiting { Branch, Fraction, Stage, Wait, parallel, race, retry, retry_up_to, sequence }
+
+data Wrong { what: Text }
+
+fn check(what: Str, holds: Bool) {
+  if not holds { fail Wrong { what } }
+}
+
+fn step(mean: Int, spread: Int) -> Wait { waiting.step(Fraction(mean), Fraction(spread)) }
+
+// One loop through every stage, which is left half of the time.
+fn ring(size: Size) -> Wait {
+  waiting.network([Branch { to: "0" }], List.filled_by(size, i => Stage {
+    name: "{i}",
+    rate: Fraction(1),
+    next: [
+      Branch { to: "{(i + 1) % size}", chance: Fraction(1, if i + 1 == size { 2 } else { 1 }) },
+    ],
+  }))
+}
+
+fn check_floats(name: Str, wait: Wait) {
+  check("{name} is near the limit", wait.stage_count() > 9_000)
+
+  // By Cantelli's inequality, at most a fifth of any wait is two spreads above its mean.
+  time = wait.percentile(80.0)
+  check(
+    "{name} has a likely percentile",
+    time <= wait.float_mean() + 2.0 * wait.float_variance().sqrt(),
+  )
+  check("{name} finishes by its percentile", wait.chance_by(time).is_near(0.8, 1e-9))
+}
+
+fn check_all(name: Str, wait: Wait) {
+  check_floats(name, wait)
+  variance = wait.variance().to_float() else panic("it fits in a float")
+  check("{name} has one variance", wait.float_variance().is_near(variance, variance * 1e-8))
+}
+
+fn main() {
+  pair = [step(97, 10), step(69, 7)]
+  check_all("a step", step(100, 1))
+  check_all("a network", ring(10_000))
+  check_all("a sequence", sequence(List.filled(2_500, step(2, 1))))
+  check_all("a limited retry", retry_up_to(100, step(10, 1), Fraction(1, 2)))
+  check_all("a race", race(pair))
+  check_all("a retry of parallel steps", retry(parallel(pair), Fraction(1, 5)))
+  check_floats("parallel retries", parallel(pair.map(part => retry(part, Fraction(1, 5)))))
+
+  check("the ring's mean is exact", ring(10_000).mean() == Fraction(20_000))
+  chances = waiting.win_chances(pair)
+  check("somebody wins", chances[0].add(chances[1]) == Fraction(1))
+}
