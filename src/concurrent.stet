@@ -44,8 +44,8 @@ pub spec fn product(factors: [Int]) -> Int {
   product(factors[..factors.size - 1]) * last
 }
 
-// Returns each entrant's chance of finishing first, given their `race`. That's the
-// time that the race spends in each stage, times the rate at which the entrant finishes from there.
+// Returns each entrant's chance of finishing first, given their `race`. That's the time that the
+// race spends in each stage, times the rate at which the entrant finishes from there.
 pub fn win_chances<T: Arithmetic>(entrants: [read Chain], whole: Chain) -> List<T> {
   rates = Rates<T>.of(whole)
   times = Solver<T>.new(rates).time_in_stages(rates.start)
@@ -83,14 +83,15 @@ fn first_of(left: Chain, right: Chain) -> Chain {
       invariant stages.size == i * width + j
       invariant every stage, moves in stages { leads_on(moves, stage, finish) }
 
-      moves = left_moves.map(move => Move {
+      var moves = left_moves.map(move => Move {
         ..move,
         to: if move.to == left.size() { finish } else { move.to * width + j },
       })
-        + right_moves.map(move => Move {
-          ..move,
-          to: if move.to == width { finish } else { i * width + move.to },
-        })
+
+      moves.append(right_moves.map(move => Move {
+        ..move,
+        to: if move.to == width { finish } else { i * width + move.to },
+      }))
 
       stages.push(tidy(moves, stages.size, finish))
     }

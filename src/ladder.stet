@@ -16,11 +16,13 @@ pub fn Ladder.new() -> Ladder { Ladder { rungs: [] } }
 
 // Returns the chances at the time when `mean` ticks are expected.
 pub fn Ladder.after_ticks(edit self, ticker: Ticker, mean: F64) -> Chances fails BeyondFloats {
-  if mean > most_ticks {
-    if @after_ticks(ticker, most_ticks).waiting > 0.0 { fail BeyondFloats {} }
-    return surely_finished
-  }
+  chances = @climb_for(ticker, min(mean, most_ticks))
+  if mean > most_ticks and chances.waiting > 0.0 { fail BeyondFloats {} }
+  chances
+}
 
+// Takes the fraction of a tick directly, and then a rung for each bit of the whole ticks.
+fn Ladder.climb_for(edit self, ticker: Ticker, mean: F64) -> Chances {
   var left = mean.floor(), level = 0
   var state = ticker.advance(ticker.start, mean - left)
   while left > 0.0 {

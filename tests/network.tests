@@ -1,4 +1,3 @@
-import arrays
 import waiting { Branch, Fraction, Invalid, Stage, TooManyStages, Trapped, network }
 
 import ./model { Drawn, DrawnStage, Weight }
@@ -39,16 +38,18 @@ fn expect_like_model(drawn: Drawn) {
 
 test "a random network agrees with the model" (drawn: Drawn) { expect_like_model(drawn) }
 
+// Each stage has four bits of `links`: one for each of the first three stages, and one to finish.
+fn linked(links: Int, stage: Int) -> DrawnStage {
+  bits = links >> (4 * stage)
+  weights: [Weight; 4] = [bits & 1, (bits >> 1) & 1, (bits >> 2) & 1, 0]
+  DrawnStage { rate: (stage + 1, 2), weights, finish: (bits >> 3) & 1 }
+}
+
 // Few random networks have a trap, so this tries every way to link three stages.
 test "every network of three stages agrees with the model" {
   set_time_limit(120s)
   for links in 0..1 << 12 {
-    stages = arrays.map([0, 4, 8, 12], shift => {
-      bits = links >> shift
-      weights: [Weight; 4] = [bits & 1, (bits >> 1) & 1, (bits >> 2) & 1, 0]
-      DrawnStage { rate: (shift / 4 + 1, 2), weights, finish: (bits >> 3) & 1 }
-    })
-
+    stages = [linked(links, 0), linked(links, 1), linked(links, 2), linked(links, 3)]
     expect_like_model(Drawn { stages, second_start: 0 })
   }
 }
