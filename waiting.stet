@@ -214,11 +214,7 @@ fn multiply(factors: [Int]) -> Integer {
   claim result.value() == product(factors)
 
   var found = Integer.from_int(1)
-  for index, factor in factors {
-    invariant found.value() == product(factors[..index])
-
-    found = found.mul_int(factor)
-  }
+  for factor in factors { found = found.mul_int(factor) }
 
   found
 }

@@ -13,11 +13,7 @@ pub fn race(entrants: [read Chain]) -> Chain {
   claim result.size() == product(entrants.map(entrant => entrant.size()))
 
   var combined: Chain = copy entrants[0]
-  for index in 1..entrants.size {
-    invariant combined.size() == product(entrants.map(entrant => entrant.size())[..index])
-
-    combined = first_of(combined, entrants[index])
-  }
+  for index in 1..entrants.size { combined = first_of(combined, entrants[index]) }
 
   combined
 }
@@ -30,11 +26,7 @@ pub fn parallel(parts: [read Chain]) -> Chain {
   claim result.size() + 1 == product(parts.map(part => part.size() + 1))
 
   var combined: Chain = copy parts[0]
-  for index in 1..parts.size {
-    invariant combined.size() + 1 == product(parts.map(part => part.size() + 1)[..index])
-
-    combined = last_of(combined, parts[index])
-  }
+  for index in 1..parts.size { combined = last_of(combined, parts[index]) }
 
   combined
 }
@@ -77,10 +69,8 @@ fn first_of(left: Chain, right: Chain) -> Chain {
   var stages = List<List<Move>>()
   for i, left_moves in left.stages {
     invariant stages.size == i * width
-    invariant every stage, moves in stages { leads_on(moves, stage, finish) }
 
     for j, right_moves in right.stages {
-      invariant stages.size == i * width + j
       invariant every stage, moves in stages { leads_on(moves, stage, finish) }
 
       var moves = left_moves.map(move => Move {

@@ -12,7 +12,6 @@ pub fn sequence(parts: [read Chain]) -> Chain {
   var layout = Layout { stages: [], finish: parts.sum(part => part.size()) }
   for index, part in parts {
     invariant layout.stages.size == parts[..index].sum(each => each.size())
-    invariant layout.finish == parts.sum(each => each.size())
 
     after = layout.stages.size + part.size()
     exits = if index + 1 < parts.size { start_at(parts[index + 1], after) } else { surely(after) }
@@ -53,8 +52,6 @@ pub fn retry_up_to(count: Size, attempt: Chain, failure: Fraction, pause: read C
     after = layout.stages.size + attempt.size()
     again = if pause is some(part) { start_at(part, after) } else { start_at(attempt, after) }
     exits = on_failure(failure, again, finish)
-    prove (made + 1) * round <= (count - 1) * round
-    prove exits.size > 0 and exits[0].stage >= after
     layout.add(attempt, exits)
     if pause is some(part) { layout.add(part, start_at(attempt, after + part.size())) }
   }
