@@ -18,7 +18,6 @@ pub fn fit(mean: Fraction, variance: Fraction, limit: Int) -> Chain fails TooMan
   claim if succeeds { result.size() <= limit }
 
   steadiness = mean.mul(mean).div(variance)
-  is_one_stage = steadiness == Fraction(1)
 
   // One stage can only have a spread that equals its mean, so a wider spread takes two.
   needed = if steadiness.compare(Fraction(1)) < 0 { Integer.from_int(2) } else { steadiness.ceil() }
@@ -26,7 +25,7 @@ pub fn fit(mean: Fraction, variance: Fraction, limit: Int) -> Chain fails TooMan
   count = needed.to_int() else panic("the count is within the limit")
 
   rate = Fraction(count).div(mean)
-  if is_one_stage { return erlang(count, rate) }
+  if count == 1 { return erlang(count, rate) }
 
   chance = Fraction(2).div(Fraction(count * count).div(steadiness).sub(Fraction(count - 2)))
   with_optional_last_stage(count, rate, chance)
