@@ -13,3 +13,14 @@
 4. No wait has more stages than the limit. A combination that would is refused before it's built, and one that fits is never refused for its size.
 5. Somebody wins every race: the entrants' chances add up to exactly 1.
 6. The chance of meeting a deadline is between 0 and 1, and agrees with the percentiles. If floats can't hold an answer, I'm told so, and never given a wrong one.
+
+## Other rules
+- A stage whose rate is 0 never ends, so it's trapped if it can be entered. A branch whose chance is 0 is no way in or out.
+- The stage that's named as trapped is in the trap itself, and not just on the way to it.
+- A `retry` that always fails is refused as trapped, naming a stage that the attempt can begin in. Stages that the package makes have no names, so the first of those is called "stage 1".
+- Whether an attempt fails doesn't depend on how long it took. `retry_up_to` also ends when its last attempt fails, so it accepts a failure chance of 1.
+- All the stages that a network describes count toward the limit, even those that are then dropped.
+- A spread of 0 is refused, since no number of stages gives a fixed time.
+- A deadline of 0 or less is never met, an infinite one always is, and NaN is refused.
+- A percentile is given out of 100. The 0th is 0, the 100th is refused as invalid, and one between 0 and 1e-200 is refused as beyond floats.
+- A chance that's too small for a float, or below about 1e-300 for a deadline, comes out as 0. A moment or a percentile that's too small is refused.
