@@ -87,6 +87,11 @@ pub fn network(
   stage_limit: StageLimit = default_stage_limit,
 ) -> Wait fails Invalid | TooManyStages | Trapped {
   claim if succeeds { result.stage_count() <= stage_limit }
+  claim if succeeds {
+    any branch in start {
+      branch.to == result.first_stage and branch.chance.is_positive()
+    }
+  }
 
   check_size(Integer.from_int(stages.size), stage_limit)
   built = named.to_chain(start, stages)
@@ -101,6 +106,7 @@ pub fn sequence(parts: [Wait], stage_limit: StageLimit = default_stage_limit) ->
 
   claim succeeds == (parts.size > 0 and needed <= stage_limit)
   claim if succeeds { result.stage_count() == needed }
+  claim if succeeds { result.first_stage == parts[0].first_stage }
   claim if fails { serial.sequence never called }
 
   [first, ..] = parts else fail Invalid.nothing_to_combine
@@ -122,7 +128,12 @@ pub fn retry(
     == (0 <= failure_chance.numerator.value() < failure_chance.denominator.value()
       and needed <= stage_limit)
   claim if succeeds { result.stage_count() == needed }
+  claim if succeeds { result.first_stage == attempt.first_stage }
   claim if fails { serial.retry never called }
+
+  // It's trapped just if it always fails, and then so is the stage that the attempt begins in.
+  claim (fails Trapped { .. }) == failure_chance.is_ratio(1, 1)
+  claim if fails Trapped { stage } { stage == attempt.first_stage }
 
   check_chance(failure_chance)
   if failure_chance.compare(Fraction(1)) == 0 { fail Trapped { stage: attempt.first_stage } }
@@ -148,6 +159,7 @@ pub fn retry_up_to(
       and 0 <= failure_chance.numerator.value() <= failure_chance.denominator.value()
       and needed <= stage_limit)
   claim if succeeds { result.stage_count() == needed }
+  claim if succeeds { result.first_stage == attempt.first_stage }
   claim if fails { serial.retry_up_to never called }
 
   check_positive("the number of attempts", Fraction(attempts))
@@ -167,6 +179,7 @@ pub fn race(entrants: [Wait], stage_limit: StageLimit = default_stage_limit) -> 
 
   claim succeeds == (entrants.size > 0 and needed <= stage_limit)
   claim if succeeds { result.stage_count() == needed }
+  claim if succeeds { result.first_stage == entrants[0].first_stage }
   claim if fails { concurrent.race never called }
 
   [first, ..] = entrants else fail Invalid.nothing_to_combine
@@ -182,6 +195,7 @@ pub fn parallel(parts: [Wait], stage_limit: StageLimit = default_stage_limit) ->
 
   claim succeeds == (parts.size > 0 and needed <= stage_limit)
   claim if succeeds { result.stage_count() == needed }
+  claim if succeeds { result.first_stage == parts[0].first_stage }
   claim if fails { concurrent.parallel never called }
 
   [first, ..] = parts else fail Invalid.nothing_to_combine

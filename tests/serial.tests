@@ -1,6 +1,6 @@
 import waiting {
   Branch, Fraction, Invalid, Stage, TooManyStages, Trapped, Wait, erlang, exponential, network,
-  retry, retry_up_to, sequence,
+  parallel, race, retry, retry_up_to, sequence,
 }
 
 import ./model { Drawn }
@@ -76,6 +76,22 @@ test "a retry that always fails is refused, naming a stage of the attempt" {
   expect retry(dial, Fraction(1)) fails Trapped { stage: "dial" }
   expect retry(sequence([dial, plain]), Fraction(1)) fails Trapped { stage: "dial" }
   expect retry(plain, Fraction(1), pause: dial) fails Trapped { stage: "stage 1" }
+}
+
+test "a retry that always fails never names a stage that isn't entered" {
+  stages = ["unused", "never", "hold", "dial"].map(name => Stage { name, rate: Fraction(1) })
+  call = network([Branch { to: "never", chance: Fraction(0) }, Branch { to: "dial" }], stages)
+  hold = network([Branch { to: "hold" }], stages)
+  attempt = each(
+    call,
+    sequence([call, hold]),
+    race([call, hold]),
+    parallel([call, hold]),
+    retry(call, Fraction(0), pause: hold),
+    retry_up_to(1, call, Fraction(1, 2), pause: hold),
+  )
+
+  expect retry(attempt, Fraction(1)) fails Trapped { stage: "dial" }
 }
 
 test "sequences and retries refuse what means nothing" {
