@@ -48,6 +48,7 @@ pub fn erlang(stages: Int, rate: Fraction, stage_limit: StageLimit = default_sta
     fails Invalid | TooManyStages {
   claim succeeds == (rate.is_positive() and 1 <= stages <= stage_limit)
   claim if succeeds { result.stage_count() == stages }
+  claim if fails { chain.erlang never called }
 
   check_positive("the rate", rate)
   check_positive("the number of stages", Fraction(stages))
@@ -86,7 +87,9 @@ pub fn network(
   stages: [Stage],
   stage_limit: StageLimit = default_stage_limit,
 ) -> Wait fails Invalid | TooManyStages | Trapped {
-  claim if succeeds { result.stage_count() <= stage_limit }
+  claim (fails TooManyStages { .. }) == (stages.size > stage_limit)
+  claim if succeeds { result.stage_count() <= stages.size <= stage_limit }
+  claim if stages.size > stage_limit { named.to_chain never called }
   claim if succeeds {
     any branch in start {
       branch.to == result.first_stage and branch.chance.is_positive()
@@ -175,7 +178,7 @@ pub fn retry_up_to(
 // Returns the wait for the first of the entrants to finish. Their numbers of stages multiply.
 pub fn race(entrants: [Wait], stage_limit: StageLimit = default_stage_limit) -> Wait
     fails Invalid | TooManyStages {
-  spec needed = product(entrants.map(entrant => entrant.stage_count()))
+  spec needed = stages_of_race(entrants)
 
   claim succeeds == (entrants.size > 0 and needed <= stage_limit)
   claim if succeeds { result.stage_count() == needed }
@@ -185,6 +188,10 @@ pub fn race(entrants: [Wait], stage_limit: StageLimit = default_stage_limit) -> 
   [first, ..] = entrants else fail Invalid.nothing_to_combine
   check_size(multiply(entrants.map(entrant => entrant.stage_count())), stage_limit)
   Wait { chain: concurrent.race(chains_of(entrants)), first_stage: first.first_stage }
+}
+
+spec fn stages_of_race(entrants: [Wait]) -> Int {
+  product(entrants.map(entrant => entrant.stage_count()))
 }
 
 // Returns the wait for all of the parts, when they begin together. Their numbers of stages
@@ -209,6 +216,10 @@ pub fn win_chances(
   entrants: [Wait],
   stage_limit: StageLimit = default_stage_limit,
 ) -> List<Fraction> fails Invalid | TooManyStages {
+  claim succeeds == (entrants.size > 0 and stages_of_race(entrants) <= stage_limit)
+  claim if succeeds { result.size == entrants.size }
+  claim if fails { concurrent.race never called }
+
   concurrent.win_chances<Fraction>(chains_of(entrants), race(entrants, stage_limit).chain)
 }
 
@@ -217,6 +228,10 @@ pub fn float_win_chances(
   entrants: [Wait],
   stage_limit: StageLimit = default_stage_limit,
 ) -> List<F64> fails Invalid | TooManyStages {
+  claim succeeds == (entrants.size > 0 and stages_of_race(entrants) <= stage_limit)
+  claim if succeeds { result.size == entrants.size }
+  claim if fails { concurrent.race never called }
+
   chances = concurrent.win_chances<Wide>(chains_of(entrants), race(entrants, stage_limit).chain)
 
   // Rounding could take a near certainty above 1, and a share of the total can't be.

@@ -39,6 +39,8 @@ pub spec fn product(factors: [Int]) -> Int {
 // Returns each entrant's chance of finishing first, given their `race`. That's the time that the
 // race spends in each stage, times the rate at which the entrant finishes from there.
 pub fn win_chances<T: Arithmetic>(entrants: [read Chain], whole: Chain) -> List<T> {
+  claim result.size == entrants.size
+
   rates = Rates<T>.of(whole)
   times = Solver<T>.new(rates).time_in_stages(rates.start)
 

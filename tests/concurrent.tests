@@ -1,5 +1,6 @@
 import waiting {
-  Fraction, Invalid, TooManyStages, erlang, exponential, parallel, race, retry, win_chances,
+  Fraction, Invalid, TooManyStages, erlang, exponential, float_win_chances, parallel, race, retry,
+  win_chances,
 }
 
 import ./model { Drawn }
@@ -79,6 +80,7 @@ test "an empty race or parallel wait is refused" {
   expect race([]) fails Invalid.nothing_to_combine
   expect parallel([]) fails Invalid.nothing_to_combine
   expect win_chances([]) fails Invalid.nothing_to_combine
+  expect float_win_chances([]) fails Invalid.nothing_to_combine
 }
 
 test "races and parallel waits keep to the stage limit" {
