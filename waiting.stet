@@ -16,6 +16,9 @@ import ./src/serial
 import ./src/solver
 import ./src/timeline { Timeline }
 import ./src/wide { Wide }
+import ./src/ratio
+
+pub type Ratio = ratio.Ratio
 
 pub type Fraction = fraction.Fraction
 pub type Branch = named.Branch

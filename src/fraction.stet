@@ -2,6 +2,8 @@
 
 import big { Integer }
 
+import ./ratio { Ratio, equal_ratios, ratio, school_rules }
+
 // It's kept in lowest terms, so `==` compares values.
 pub type Fraction { pub readonly numerator: Integer, pub readonly denominator: Integer }
   claim @denominator.value() > 0
@@ -20,6 +22,9 @@ pub fn Fraction.new(numerator: Int, denominator: Int = 1) -> Fraction {
   require denominator > 0
 
   claim result.is_ratio(numerator, denominator)
+  claim result.value() == ratio(numerator, denominator) by {
+    result.has_value(numerator, denominator)
+  }
 
   Fraction.from_big(Integer.from_int(numerator), Integer.from_int(denominator))
 }
@@ -60,11 +65,20 @@ pub fn Fraction.is_negative(self) -> Bool {
 
 // Returns -1, 0 or 1, as this number is less than, equal to or greater than the other.
 pub fn Fraction.compare(self, other: Fraction) -> Int {
+  claim result
+    == (
+      @numerator.value() * other.denominator.value()
+        - other.numerator.value() * @denominator.value()
+    ).sign()
+
   @numerator.mul(other.denominator).compare(other.numerator.mul(@denominator))
 }
 
 // Returns the least whole number that isn't below this one.
 pub fn Fraction.ceil(self) -> Integer {
+  claim (result.value() - 1) * @denominator.value() < @numerator.value()
+  claim @numerator.value() <= result.value() * @denominator.value()
+
   division = @numerator.neg().div_rem_floor(@denominator) else panic("a denominator isn't 0")
   division.quotient.neg()
 }
@@ -76,6 +90,7 @@ pub fn Fraction.add(self, other: Fraction) -> Fraction {
     @numerator.value() * other.denominator.value() + other.numerator.value() * @denominator.value(),
     @denominator.value() * other.denominator.value(),
   )
+  claim result.value() == @value().plus(other.value()) by { result.is_answer(self, other) }
 
   scales = cancel(@denominator, other.denominator)
   sum = cancel(@numerator.mul(scales.bottom).add(other.numerator.mul(scales.top)), scales.factor)
@@ -87,6 +102,7 @@ pub fn Fraction.sub(self, other: Fraction) -> Fraction {
     @numerator.value() * other.denominator.value() - other.numerator.value() * @denominator.value(),
     @denominator.value() * other.denominator.value(),
   )
+  claim result.value() == @value().minus(other.value()) by { result.is_answer(self, other) }
 
   @add(Fraction { numerator: other.numerator.neg(), denominator: other.denominator })
 }
@@ -96,6 +112,7 @@ pub fn Fraction.mul(self, other: Fraction) -> Fraction {
     @numerator.value() * other.numerator.value(),
     @denominator.value() * other.denominator.value(),
   )
+  claim result.value() == @value().times(other.value()) by { result.is_answer(self, other) }
 
   left = cancel(@numerator, other.denominator)
   right = cancel(other.numerator, @denominator)
@@ -114,9 +131,35 @@ pub fn Fraction.div(self, divisor: Fraction) -> Fraction {
   @mul(Fraction { numerator, denominator: divisor.numerator.abs() })
 }
 
+// The number that this stands for.
+pub spec fn Fraction.value(self) -> Ratio { ratio(@numerator.value(), @denominator.value()) }
+
 // Whether this number equals top / bottom.
 pub spec fn Fraction.is_ratio(self, top: Int, bottom: Int) -> Bool {
   @numerator.value() * bottom == top * @denominator.value()
+}
+
+pub proof fn Fraction.has_value(self, top: Int, bottom: Int) {
+  require bottom > 0
+
+  claim @is_ratio(top, bottom) == (@value() == ratio(top, bottom))
+
+  equal_ratios(@numerator.value(), @denominator.value(), top, bottom)
+}
+
+// Turns what `add`, `sub` and `mul` claim of their answers' parts into claims about values.
+proof fn Fraction.is_answer(self, x: Fraction, y: Fraction) {
+  spec (a, b) = (x.numerator.value(), x.denominator.value())
+  spec (c, d) = (y.numerator.value(), y.denominator.value())
+
+  claim if @is_ratio(a * d + c * b, b * d) { @value() == x.value().plus(y.value()) }
+  claim if @is_ratio(a * d - c * b, b * d) { @value() == x.value().minus(y.value()) }
+  claim if @is_ratio(a * c, b * d) { @value() == x.value().times(y.value()) }
+
+  school_rules(a, b, c, d)
+  @has_value(a * d + c * b, b * d)
+  @has_value(a * d - c * b, b * d)
+  @has_value(a * c, b * d)
 }
 
 // Two numbers after their greatest common factor has been divided out.
