@@ -7,7 +7,7 @@ import big { Integer }
 import ./src/arithmetic { Arithmetic, total }
 import ./src/chain { Chain }
 import ./src/concurrent { product }
-import ./src/fit { fit }
+import ./src/fit { fewest_stages, fit }
 import ./src/fraction
 import ./src/named
 import ./src/problem { check_chance, check_positive, check_size, checked_float }
@@ -64,7 +64,12 @@ pub fn erlang(stages: Int, rate: Fraction, stage_limit: StageLimit = default_sta
 // mean.
 pub fn step(mean: Fraction, spread: Fraction, stage_limit: StageLimit = default_stage_limit) -> Wait
     fails Invalid | TooManyStages {
-  claim if succeeds { result.stage_count() <= stage_limit }
+  spec variance = spread.value().times(spread.value())
+  spec needed = fewest_stages(mean.value(), variance)
+
+  claim succeeds == (mean.is_positive() and spread.is_positive() and needed <= stage_limit)
+  claim if succeeds { result.stage_count() == needed }
+  claim if fails { chain.erlang never called }
 
   check_positive("the spread", spread)
   step_with_variance(mean, spread.mul(spread), stage_limit)
@@ -76,7 +81,11 @@ pub fn step_with_variance(
   variance: Fraction,
   stage_limit: StageLimit = default_stage_limit,
 ) -> Wait fails Invalid | TooManyStages {
-  claim if succeeds { result.stage_count() <= stage_limit }
+  spec needed = fewest_stages(mean.value(), variance.value())
+
+  claim succeeds == (mean.is_positive() and variance.is_positive() and needed <= stage_limit)
+  claim if succeeds { result.stage_count() == needed }
+  claim if fails { chain.erlang never called }
 
   check_positive("the mean", mean)
   check_positive("the variance", variance)

@@ -126,13 +126,20 @@ pub fn Fraction.div(self, divisor: Fraction) -> Fraction {
     @numerator.value() * divisor.denominator.value(),
     @denominator.value() * divisor.numerator.value(),
   )
+  claim result.value().times(divisor.value()) == @value() by { result.is_quotient(self, divisor) }
 
   numerator = if divisor.is_positive() { divisor.denominator } else { divisor.denominator.neg() }
   @mul(Fraction { numerator, denominator: divisor.numerator.abs() })
 }
 
 // The number that this stands for.
-pub spec fn Fraction.value(self) -> Ratio { ratio(@numerator.value(), @denominator.value()) }
+pub spec fn Fraction.value(self) -> Ratio {
+  opaque
+
+  claim result.top.sign() == @numerator.value().sign()
+
+  ratio(@numerator.value(), @denominator.value())
+}
 
 // Whether this number equals top / bottom.
 pub spec fn Fraction.is_ratio(self, top: Int, bottom: Int) -> Bool {
@@ -160,6 +167,18 @@ proof fn Fraction.is_answer(self, x: Fraction, y: Fraction) {
   @has_value(a * d + c * b, b * d)
   @has_value(a * d - c * b, b * d)
   @has_value(a * c, b * d)
+}
+
+proof fn Fraction.is_quotient(self, x: Fraction, y: Fraction) {
+  spec (a, b) = (x.numerator.value(), x.denominator.value())
+  spec (c, d) = (y.numerator.value(), y.denominator.value())
+
+  require @is_ratio(a * d, b * c)
+
+  claim @value().times(y.value()) == x.value()
+
+  school_rules(@numerator.value(), @denominator.value(), c, d)
+  equal_ratios(@numerator.value() * c, @denominator.value() * d, a, b)
 }
 
 // Two numbers after their greatest common factor has been divided out.

@@ -80,12 +80,43 @@ fn Layout.add(edit self, part: Chain, exits: [Entry]) {
     invariant @stages.size == offset + stage and @finish == old @finish
     invariant every done, row in @stages { leads_on(row, done, @finish) }
 
-    @stages.push(moves.flat_map(move => if move.to < part.size() {
-      [Move { ..move, to: offset + move.to }].list()
-    } else {
-      exits.map(exit => Move { to: exit.stage, rate: move.rate.mul(exit.chance) })
-    }))
+    @stages.push(redirect(moves, part.size(), offset, exits))
   }
+}
+
+// The moves of a stage, once its part of `size` stages has been put at `offset`.
+fn redirect(moves: [Move], size: Size, offset: Size, exits: [Entry]) -> List<Move> {
+  claim every new in result {
+    new.to < offset + size or any exit in exits { exit.stage == new.to }
+  }
+
+  claim every move in moves {
+    if move.to < size {
+      any new in result { new.to == offset + move.to }
+    } else {
+      every exit in exits {
+        any new in result { new.to == exit.stage }
+      }
+    }
+  }
+
+  var found = List<Move>()
+  for move in moves {
+    if move.to < size {
+      found.push(Move { ..move, to: offset + move.to })
+    } else {
+      found.append(share_out(move.rate, exits))
+    }
+  }
+
+  found
+}
+
+fn share_out(rate: Fraction, exits: [Entry]) -> List<Move> {
+  claim result.size == exits.size
+  claim every i, exit in exits { result[i].to == exit.stage }
+
+  exits.map(exit => Move { to: exit.stage, rate: rate.mul(exit.chance) })
 }
 
 // How a part begins, if its first stage has the number `offset`.

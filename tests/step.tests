@@ -34,6 +34,7 @@ test "a huge spread still takes two stages" {
 test "a spread that's too narrow for the stage limit is refused" {
   expect step(Fraction(100), Fraction(1)).stage_count() == 10_000
   expect step(Fraction(1), Fraction(2), stage_limit: 1) fails TooManyStages { .. }
+  expect step(Fraction(1), Fraction(2), stage_limit: 2).stage_count() == 2
   expect step(Fraction(1), Fraction(1), stage_limit: 1).stage_count() == 1
 
   message = "{step(Fraction(1), Fraction(1, 1_000_000_000_000)).stage_count()}" catch e { "{e}" }
