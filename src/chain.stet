@@ -1,6 +1,8 @@
 // The network of numbered stages that every wait is made of.
 
 import ./fraction { Fraction }
+import ./ratio { whole }
+import ./ways { Way, total_of_one, total_weight }
 
 // The chance of beginning in a stage.
 pub data Entry { stage: Size, chance: Fraction } where chance.is_positive()
@@ -14,15 +16,31 @@ pub data Move { to: Size, rate: Fraction } where rate.is_positive()
 pub type Chain { pub readonly start: List<Entry>, pub readonly stages: List<List<Move>> }
   claim @start.size > 0 and every entry in @start { entry.stage < @stages.size }
   claim every stage, moves in @stages { leads_on(moves, stage, @stages.size) }
+  claim is_certain(@start)
 
 // Whether the moves stay in the network, and one of them goes to a later stage or the finish.
 pub spec fn leads_on(moves: [Move], stage: Int, finish: Int) -> Bool {
   (every move in moves { move.to <= finish }) and any move in moves { move.to > stage }
 }
 
+// Whether the chances add up to exactly 1.
+pub spec fn is_certain(entries: [Entry]) -> Bool { total_weight(ways_in(entries)) == whole(1) }
+
+pub spec fn ways_in(entries: [Entry]) -> [Way] {
+  entries.map(entry => Way { to: entry.stage, weight: entry.chance.value() })
+}
+
+pub fn surely(stage: Size) -> List<Entry> {
+  claim ways_in(result) == [Way { to: stage, weight: whole(1) }]
+  claim is_certain(result) by { total_of_one(Way { to: stage, weight: whole(1) }) }
+
+  [Entry { stage, chance: Fraction(1) }]
+}
+
 pub fn Chain.new(take start: List<Entry>, take stages: List<List<Move>>) -> Chain {
   proved require start.size > 0 and every entry in start { entry.stage < stages.size }
   proved require every stage, moves in stages { leads_on(moves, stage, stages.size) }
+  proved require is_certain(start)
 
   Chain { start, stages }
 }
@@ -38,5 +56,5 @@ pub fn erlang(count: Size, rate: Fraction) -> Chain {
 
   var stages = List<List<Move>>()
   for stage in 0..count { stages.push([Move { to: stage + 1, rate }]) }
-  Chain([Entry { stage: 0, chance: Fraction(1) }], stages)
+  Chain(surely(0), stages)
 }

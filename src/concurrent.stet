@@ -2,9 +2,11 @@
 // its parts' stages, numbered `left * width + right`, and either part may be the next to move.
 
 import ./arithmetic { Arithmetic, total }
-import ./chain { Chain, Entry, Move, leads_on }
+import ./chain { Chain, Entry, Move, is_certain, leads_on, ways_in }
 import ./rates { Rates }
+import ./ratio { identities }
 import ./solver { Solver }
+import ./ways { moved, total_of_joined, total_of_moved, total_weight }
 
 // Returns the wait for the first of the entrants to finish.
 pub fn race(entrants: [read Chain]) -> Chain {
@@ -121,11 +123,38 @@ fn last_of(left: Chain, right: Chain) -> Chain {
 fn start_together(left: Chain, right: Chain, width: Size) -> List<Entry> {
   claim result.size > 0
   claim every entry in result { entry.stage < (left.size() - 1) * width + right.size() }
+  claim is_certain(result)
 
-  left.start.flat_map(a => right.start.map(b => Entry {
-    stage: a.stage * width + b.stage,
-    chance: a.chance.mul(b.chance),
-  }))
+  var entries = List<Entry>()
+  for done, first in left.start {
+    invariant entries.size >= done
+    invariant every entry in entries { entry.stage < (left.size() - 1) * width + right.size() }
+    invariant total_weight(ways_in(entries)) == total_weight(ways_in(left.start)[..done])
+
+    pairs = pair_with(first, right, width)
+    proof total_of_joined(ways_in(entries), ways_in(pairs))
+    prove ways_in(entries + pairs) == ways_in(entries) + ways_in(pairs)
+    prove ways_in(left.start)[..done + 1][..done] == ways_in(left.start)[..done]
+    entries.append(pairs)
+  }
+
+  entries
+}
+
+// The ways to begin in which the left part begins with `first`.
+fn pair_with(first: Entry, right: Chain, width: Size) -> List<Entry> {
+  claim result.size > 0
+    and every entry in result { entry.stage < first.stage * width + right.size() }
+  claim total_weight(ways_in(result)) == first.chance.value() by {
+    prove ways_in(result) == moved(ways_in(right.start), first.stage * width, first.chance.value())
+    total_of_moved(ways_in(right.start), first.stage * width, first.chance.value())
+    identities(first.chance.value())
+  }
+
+  right.start.map(second => Entry {
+    stage: first.stage * width + second.stage,
+    chance: first.chance.mul(second.chance),
+  })
 }
 
 // Merges the moves that finish, and drops those that go nowhere. Otherwise each stage of a race

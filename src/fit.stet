@@ -8,7 +8,7 @@
 
 import big { Integer }
 
-import ./chain { Chain, Entry, Move, erlang, leads_on }
+import ./chain { Chain, Move, erlang, surely }
 import ./fraction { Fraction }
 import ./problem { TooManyStages, check_size }
 import ./ratio { Ratio, equal_ratios, identities, school_rules }
@@ -57,7 +57,7 @@ fn with_optional_last_stage(count: Size, rate: Fraction, chance: Fraction) -> Ch
   stages[count - 2] = [Move { to: count - 1, rate: last_rate }]
   if not skip_rate.is_zero() { stages[count - 2].push(Move { to: count, rate: skip_rate }) }
   stages[count - 1] = [Move { to: count, rate: last_rate }]
-  Chain([Entry { stage: 0, chance: Fraction(1) }], stages)
+  Chain(surely(0), stages)
 }
 
 proof fn count_is_fewest(count: Int, steadiness: Fraction, mean: Ratio, variance: Ratio) {

@@ -2,10 +2,10 @@
 
 import graph { Graph }
 
-import ./arithmetic { total }
-import ./chain { Chain, Entry, Move, leads_on }
+import ./chain { Chain, Entry, Move, is_certain, leads_on, ways_in }
 import ./fraction { Fraction }
 import ./problem { Invalid, Trapped, check_chance }
+import ./ways { total_ignores_stages, total_weight }
 
 // The chance of going to the stage that has this name.
 pub data Branch { to: Text, chance: Fraction = Fraction(1) }
@@ -24,7 +24,7 @@ pub fn to_chain(start: [Branch], stages: [Stage]) -> Chain fails Invalid | Trapp
   }
 
   entries = resolve(start, numbers)
-  certainty = total(entries.map(entry => entry.chance))
+  certainty = total_chance(entries)
   if certainty != Fraction(1) { fail Invalid.start_is_not_one(certainty) }
 
   moves = stages.map(stage => moves_of(stage, numbers))
@@ -48,11 +48,25 @@ fn resolve(branches: [Branch], numbers: Map<Text, Size>) -> List<Entry> {
   entries
 }
 
+fn total_chance(entries: [Entry]) -> Fraction {
+  claim result.value() == total_weight(ways_in(entries))
+
+  var sum = Fraction(0)
+  for done, entry in entries {
+    invariant sum.value() == total_weight(ways_in(entries)[..done])
+
+    prove ways_in(entries)[..done + 1][..done] == ways_in(entries)[..done]
+    sum = sum.add(entry.chance)
+  }
+
+  sum
+}
+
 fn moves_of(stage: Stage, numbers: Map<Text, Size>) -> List<Move> {
   if stage.rate.is_negative() { fail Invalid.negative_rate(stage.name) }
 
   var ways = resolve(stage.next, numbers)
-  left_over = Fraction(1).sub(total(ways.map(way => way.chance)))
+  left_over = Fraction(1).sub(total_chance(ways))
   if left_over.is_negative() { fail Invalid.branches_exceed_one(stage.name) }
   if left_over.is_positive() { ways.push(Entry { stage: numbers.size, chance: left_over }) }
 
@@ -93,6 +107,8 @@ fn forward_order(start: [Entry], stages: [List<Move>]) -> List<Int> {
 
 // Keeps just the stages in `order`, and numbers them by their places in it.
 fn renumber(start: [Entry], stages: [List<Move>], order: [Int]) -> Chain {
+  proved require is_certain(start)
+
   claim result.size() == order.size
 
   var places = List<Size>.filled(stages.size + 1, order.size)
@@ -101,6 +117,7 @@ fn renumber(start: [Entry], stages: [List<Move>], order: [Int]) -> Chain {
   entries = start.map(entry => Entry { ..entry, stage: places[entry.stage] })
   moves = order.map(stage => stages[stage].map(move => Move { ..move, to: places[move.to] }))
   if not is_chain(entries, moves) { panic("the order leads every stage to the finish") }
+  proof total_ignores_stages(ways_in(entries), ways_in(start))
   Chain(entries, moves)
 }
 

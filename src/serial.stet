@@ -1,8 +1,9 @@
 // Combinations that run one part at a time: sequences and retries. Each lays its parts' stages out
 // in a row, and points the moves that finished a part at whatever comes next.
 
-import ./chain { Chain, Entry, Move, leads_on }
+import ./chain { Chain, Entry, Move, is_certain, leads_on, surely, ways_in }
 import ./fraction { Fraction }
+import ./ways { total_ignores_stages }
 
 pub fn sequence(parts: [read Chain]) -> Chain {
   require parts.size > 0
@@ -123,11 +124,10 @@ fn share_out(rate: Fraction, exits: [Entry]) -> List<Move> {
 fn start_at(part: Chain, offset: Size) -> List<Entry> {
   claim result.size > 0
   claim every entry in result { offset <= entry.stage < offset + part.size() }
+  claim is_certain(result) by { total_ignores_stages(ways_in(result), ways_in(part.start)) }
 
   part.start.map(entry => Entry { ..entry, stage: offset + entry.stage })
 }
-
-fn surely(stage: Size) -> List<Entry> { [Entry { stage, chance: Fraction(1) }] }
 
 // The exits of an attempt that goes on to `again` if it fails, and otherwise finishes.
 fn on_failure(failure: Fraction, again: [Entry], finish: Size) -> List<Entry> {
