@@ -30,6 +30,10 @@ pub spec fn ways_in(entries: [Entry]) -> [Way] {
   entries.map(entry => Way { to: entry.stage, weight: entry.chance.value() })
 }
 
+pub spec fn ways_out(moves: [Move]) -> [Way] {
+  moves.map(move => Way { to: move.to, weight: move.rate.value() })
+}
+
 pub fn surely(stage: Size) -> List<Entry> {
   claim ways_in(result) == [Way { to: stage, weight: whole(1) }]
   claim is_certain(result) by { total_of_one(Way { to: stage, weight: whole(1) }) }

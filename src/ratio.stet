@@ -10,7 +10,7 @@ pub spec fn ratio(top: Int, bottom: Int) -> Ratio {
 
   require bottom > 0
 
-  claim result.top * bottom == top * result.bottom
+  claim result.top * bottom == top * result.bottom and result.top.sign() == top.sign()
 
   (a, b) = lowest_terms(top, bottom)
   lowest_terms_are_unique(a, b, top, bottom)
@@ -32,6 +32,11 @@ pub spec fn Ratio.minus(self, other: Ratio) -> Ratio {
 pub spec fn Ratio.times(self, other: Ratio) -> Ratio {
   opaque
   ratio(@top * other.top, @bottom * other.bottom)
+}
+
+// Returns -1, 0 or 1, as this number is less than, equal to or greater than the other.
+pub spec fn Ratio.compare(self, other: Ratio) -> Int {
+  (@top * other.bottom - other.top * @bottom).sign()
 }
 
 // Takes the number apart as a continued fraction, and puts it together again.
@@ -126,6 +131,17 @@ pub proof fn associates(x: Ratio, y: Ratio, z: Ratio) {
 
 pub proof fn distributes(x: Ratio, y: Ratio, z: Ratio) {
   claim x.times(y.plus(z)) == x.times(y).plus(x.times(z))
+  claim x.plus(y).times(z) == x.times(z).plus(y.times(z))
+
+  distributes_on_left(x, y, z)
+  distributes_on_left(z, x, y)
+  commutes(z, x.plus(y))
+  commutes(z, x)
+  commutes(z, y)
+}
+
+proof fn distributes_on_left(x: Ratio, y: Ratio, z: Ratio) {
+  claim x.times(y.plus(z)) == x.times(y).plus(x.times(z))
 
   (a, b, c, d, e, f) = (x.top, x.bottom, y.top, y.bottom, z.top, z.bottom)
   identities(x)
@@ -135,4 +151,37 @@ pub proof fn distributes(x: Ratio, y: Ratio, z: Ratio) {
   school_rules(a, b, c * f + e * d, d * f)
   school_rules(a * c, b * d, a * e, b * f)
   equal_ratios(a * (c * f + e * d), b * (d * f), a * c * (b * f) + a * e * (b * d), b * d * (b * f))
+}
+
+pub proof fn regroups(a: Ratio, b: Ratio, c: Ratio, d: Ratio) {
+  claim a.plus(b).plus(c.plus(d)) == a.plus(c).plus(b.plus(d))
+
+  associates(a, b, c.plus(d))
+  associates(b, c, d)
+  commutes(b, c)
+  associates(c, b, d)
+  associates(a, c, b.plus(d))
+}
+
+// Adding and subtracting undo each other.
+pub proof fn undoes(x: Ratio, y: Ratio) {
+  claim x.minus(y).plus(y) == x and x.plus(y).minus(y) == x
+
+  (a, b, c, d) = (x.top, x.bottom, y.top, y.bottom)
+  identities(x)
+  identities(y)
+  school_rules(a, b, c, d)
+  school_rules(a * d - c * b, b * d, c, d)
+  school_rules(a * d + c * b, b * d, c, d)
+  equal_ratios(a * d * d, b * d * d, a, b)
+}
+
+pub proof fn signs(x: Ratio, y: Ratio) {
+  claim x.minus(y).top.sign() == x.compare(y)
+  claim x.times(y).top.sign() == x.top.sign() * y.top.sign()
+  claim if x.top >= 0 and y.top >= 0 { x.plus(y).top.sign() == (x.top + y.top).sign() }
+
+  unfold x.minus(y)
+  unfold x.times(y)
+  unfold x.plus(y)
 }

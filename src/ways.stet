@@ -1,13 +1,24 @@
 // Weighted ways to go to a stage, for claims to use. They stand both for a chain's start, where the
 // weights are chances, and for a stage's moves, where they're rates.
 
-import ./ratio { Ratio, associates, distributes, identities, whole }
+import ./ratio { Ratio, associates, distributes, identities, regroups, whole }
 
 pub spec data Way { to: Int, weight: Ratio }
 
 pub spec fn total_weight(ways: [Way]) -> Ratio {
   last = ways.last() else return whole(0)
   total_weight(ways[..ways.size - 1]).plus(last.weight)
+}
+
+// The sum of each way's weight times the value of its stage.
+pub spec fn weighted(ways: [Way], values: [Ratio]) -> Ratio {
+  last = ways.last() else return whole(0)
+  weighted(ways[..ways.size - 1], values).plus(last.weight.times(at(values, last.to)))
+}
+
+// A stage's value. The finish comes after the last stage, and its value is 0.
+pub spec fn at(values: [Ratio], stage: Int) -> Ratio {
+  if 0 <= stage < values.size { values[stage] } else { whole(0) }
 }
 
 // The same ways, with their stages `offset` further on and their weights times `factor`.
@@ -51,4 +62,31 @@ pub proof fn total_ignores_stages(a: [Way], b: [Way]) {
   claim total_weight(a) == total_weight(b)
 
   if a.size > 0 { total_ignores_stages(a[..a.size - 1], b[..b.size - 1]) }
+}
+
+// An equation between the stages' values carries over to their weighted sums.
+pub proof fn weighted_shift(ways: [Way], a: [Ratio], b: [Ratio], c: [Ratio], shift: Ratio) {
+  require every way in ways {
+    at(a, way.to).plus(at(b, way.to)) == at(c, way.to).plus(shift)
+  }
+
+  claim weighted(ways, a).plus(weighted(ways, b))
+    == weighted(ways, c).plus(total_weight(ways).times(shift))
+
+  identities(shift)
+  if ways.last() is some(last) {
+    (rest, weight) = (ways[..ways.size - 1], last.weight)
+    (x, y, z) = (at(a, last.to), at(b, last.to), at(c, last.to))
+    weighted_shift(rest, a, b, c, shift)
+    distributes(weight, x, y)
+    distributes(weight, z, shift)
+    distributes(total_weight(rest), weight, shift)
+    regroups(weighted(rest, a), weight.times(x), weighted(rest, b), weight.times(y))
+    regroups(
+      weighted(rest, c),
+      weight.times(z),
+      total_weight(rest).times(shift),
+      weight.times(shift),
+    )
+  }
 }
