@@ -7,6 +7,7 @@ import big { Integer }
 import ./src/arithmetic { Arithmetic, total }
 import ./src/chain { Chain }
 import ./src/concurrent { product }
+import ./src/equations { has_mean, has_variance }
 import ./src/fit { fewest_stages, fit }
 import ./src/fraction
 import ./src/named
@@ -69,6 +70,10 @@ pub fn step(mean: Fraction, spread: Fraction, stage_limit: StageLimit = default_
 
   claim succeeds == (mean.is_positive() and spread.is_positive() and needed <= stage_limit)
   claim if succeeds { result.stage_count() == needed }
+  claim if succeeds {
+    has_mean(result.chain, mean.value()) and has_variance(result.chain, variance)
+  }
+
   claim if fails { chain.erlang never called }
 
   check_positive("the spread", spread)
@@ -85,6 +90,10 @@ pub fn step_with_variance(
 
   claim succeeds == (mean.is_positive() and variance.is_positive() and needed <= stage_limit)
   claim if succeeds { result.stage_count() == needed }
+  claim if succeeds {
+    has_mean(result.chain, mean.value()) and has_variance(result.chain, variance.value())
+  }
+
   claim if fails { chain.erlang never called }
 
   check_positive("the mean", mean)

@@ -56,7 +56,10 @@ pub fn Chain.size(self) -> Size { @stages.size }
 pub fn erlang(count: Size, rate: Fraction) -> Chain {
   require count >= 1, rate.is_positive()
 
-  claim result.size() == count
+  claim result.size() == count and ways_in(result.start) == [Way { to: 0, weight: whole(1) }]
+  claim every stage, moves in result.stages {
+    ways_out(moves) == [Way { to: stage + 1, weight: rate.value() }]
+  }
 
   var stages = List<List<Move>>()
   for stage in 0..count { stages.push([Move { to: stage + 1, rate }]) }

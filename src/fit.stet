@@ -6,12 +6,18 @@
 // rate. Its share of the mean is mean / n whatever p is, and the variance comes to
 // (mean / n)^2 * (n - 2 + 2 / p), which can be solved for p with fractions alone.
 
+part proofs/step
+
 import big { Integer }
 
-import ./chain { Chain, Move, erlang, surely }
+import ./chain { Chain, Move, erlang, surely, ways_in, ways_out }
+import ./equations {
+  are_squares, are_times, balances, from_start, has_mean, has_variance, variance_from,
+}
 import ./fraction { Fraction }
 import ./problem { TooManyStages, check_size }
-import ./ratio { Ratio, equal_ratios, identities, school_rules }
+import ./ratio { Ratio, divides_out, equal_ratios, identities, ratio, school_rules, undoes, whole }
+import ./ways { Way, at, total_of_one, total_weight, weighted, weighted_of_one }
 
 // The stages that a step takes: mean^2 / variance, rounded up, or 2 if that's below 1.
 pub spec fn fewest_stages(mean: Ratio, variance: Ratio) -> Int {
@@ -28,6 +34,10 @@ pub fn fit(mean: Fraction, variance: Fraction, limit: Int) -> Chain fails TooMan
     result.size() == fewest_stages(mean.value(), variance.value())
   }
 
+  claim if succeeds {
+    has_mean(result, mean.value()) and has_variance(result, variance.value())
+  }
+
   claim if fails { erlang never called }
 
   steadiness = mean.mul(mean).div(variance)
@@ -39,16 +49,44 @@ pub fn fit(mean: Fraction, variance: Fraction, limit: Int) -> Chain fails TooMan
   count = needed.to_int() else panic("the count is within the limit")
 
   rate = Fraction(count).div(mean)
-  if count == 1 { return erlang(count, rate) }
-
-  chance = Fraction(2).div(Fraction(count * count).div(steadiness).sub(Fraction(count - 2)))
-  with_optional_last_stage(count, rate, chance)
+  chance = if count == 1 { Fraction(1) } else { chance_of_last_stage(count, steadiness) }
+  chain = with_optional_last_stage(count, rate, chance)
+  proof if count == 1 { steadiness.has_value(1, 1) }
+  proof if count == 1 { equal_ratios(chance.value().top, chance.value().top, 1, 1) }
+  proof row_fits(
+    chain,
+    rate.value(),
+    chance.value(),
+    steadiness.value(),
+    mean.value(),
+    variance.value(),
+  )
+  chain
 }
 
-fn with_optional_last_stage(count: Size, rate: Fraction, chance: Fraction) -> Chain {
+fn chance_of_last_stage(count: Size, steadiness: Fraction) -> Fraction {
   require count >= 2
 
-  claim result.size() == count
+  claim if result.is_positive() { has_steadiness(count, result.value(), steadiness.value()) }
+
+  share = Fraction(count * count).div(steadiness)
+  chance = Fraction(2).div(share.sub(Fraction(count - 2)))
+  proof if chance.is_positive() {
+    chance_gives_steadiness(count, chance.value(), share.value(), steadiness.value())
+  }
+
+  chance
+}
+
+// A single stage is always taken.
+fn with_optional_last_stage(count: Size, rate: Fraction, chance: Fraction) -> Chain {
+  require count >= 1, rate.is_positive(), chance.is_positive()
+  proved require count >= 2 or chance.value() == whole(1)
+
+  claim result.size() == count and is_row(result, rate.value(), chance.value())
+
+  proof rates_of_row(rate.value(), chance.value())
+  if count == 1 { return erlang(count, rate) }
 
   last_rate = rate.mul(chance)
   skip_rate = rate.sub(last_rate)
@@ -58,34 +96,4 @@ fn with_optional_last_stage(count: Size, rate: Fraction, chance: Fraction) -> Ch
   if not skip_rate.is_zero() { stages[count - 2].push(Move { to: count, rate: skip_rate }) }
   stages[count - 1] = [Move { to: count, rate: last_rate }]
   Chain(surely(0), stages)
-}
-
-proof fn count_is_fewest(count: Int, steadiness: Fraction, mean: Ratio, variance: Ratio) {
-  spec (top, bottom) = (steadiness.numerator.value(), steadiness.denominator.value())
-
-  require variance.top > 0
-  require steadiness.value().times(variance) == mean.times(mean)
-  require if top < bottom { count == 2 } else { (count - 1) * bottom < top <= count * bottom }
-
-  claim count == fewest_stages(mean, variance)
-
-  (a, b) = (mean.top * mean.top, mean.bottom * mean.bottom)
-  identities(variance)
-  school_rules(top, bottom, variance.top, variance.bottom)
-  unfold mean.times(mean)
-  equal_ratios(top * variance.top, bottom * variance.bottom, a, b)
-  (c, d) = (a * variance.bottom, b * variance.top)
-  prove top * d == c * bottom and d > 0
-  compare_alike(top, bottom, c, d, 1)
-  compare_alike(top, bottom, c, d, count - 1)
-  compare_alike(top, bottom, c, d, count)
-}
-
-// Equal fractions are on the same side of a whole number.
-proof fn compare_alike(a: Int, b: Int, c: Int, d: Int, n: Int) {
-  require b > 0, d > 0, a * d == c * b
-
-  claim (a - n * b).sign() == (c - n * d).sign()
-
-  prove (a - n * b) * d == (c - n * d) * b
 }

@@ -176,6 +176,18 @@ pub proof fn undoes(x: Ratio, y: Ratio) {
   equal_ratios(a * d * d, b * d * d, a, b)
 }
 
+// Solves a / b * x == c / d.
+pub proof fn divides_out(x: Ratio, a: Int, b: Int, c: Int, d: Int) {
+  require a > 0, b > 0, d > 0, ratio(a, b).times(x) == ratio(c, d)
+
+  claim x == ratio(c * b, d * a)
+
+  identities(x)
+  school_rules(a, b, x.top, x.bottom)
+  equal_ratios(a * x.top, b * x.bottom, c, d)
+  equal_ratios(x.top, x.bottom, c * b, d * a)
+}
+
 pub proof fn signs(x: Ratio, y: Ratio) {
   claim x.minus(y).top.sign() == x.compare(y)
   claim x.times(y).top.sign() == x.top.sign() * y.top.sign()

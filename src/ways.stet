@@ -32,6 +32,12 @@ pub proof fn total_of_one(way: Way) {
   identities(way.weight)
 }
 
+pub proof fn weighted_of_one(way: Way, values: [Ratio]) {
+  claim weighted([way], values) == way.weight.times(at(values, way.to))
+
+  identities(way.weight.times(at(values, way.to)))
+}
+
 pub proof fn total_of_joined(a: [Way], b: [Way]) {
   claim total_weight(a + b) == total_weight(a).plus(total_weight(b))
 
