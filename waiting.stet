@@ -13,13 +13,11 @@ import ./src/fraction
 import ./src/named
 import ./src/problem { check_chance, check_positive, check_size, checked_float }
 import ./src/rates { Rates }
+import ./src/ratio { sum }
 import ./src/serial
 import ./src/solver
 import ./src/timeline { Timeline }
 import ./src/wide { Wide }
-import ./src/ratio
-
-pub type Ratio = ratio.Ratio
 
 pub type Fraction = fraction.Fraction
 pub type Branch = named.Branch
@@ -28,6 +26,9 @@ pub type BeyondFloats = problem.BeyondFloats
 pub type Invalid = problem.Invalid
 pub type TooManyStages = problem.TooManyStages
 pub type Trapped = problem.Trapped
+
+// The exact numbers that claims are about. Code has no use for one.
+pub type Ratio = ratio.Ratio
 
 // The most stages that a call may build. The upper end is what the `graph` package can search.
 pub type StageLimit = Int where 1 <= it < 1 << 30
@@ -132,6 +133,15 @@ pub fn sequence(parts: [Wait], stage_limit: StageLimit = default_stage_limit) ->
   claim if succeeds { result.stage_count() == needed }
   claim if succeeds { result.first_stage == parts[0].first_stage }
   claim if fails { serial.sequence never called }
+
+  // Its mean is exactly the sum of its parts' means.
+  claim every means: List<Ratio> {
+    if succeeds
+        and means.size == parts.size
+        and every i, part in parts { has_mean(part.chain, means[i]) } {
+      has_mean(result.chain, sum(means))
+    }
+  }
 
   [first, ..] = parts else fail Invalid.nothing_to_combine
   check_size(Integer.from_int(parts.sum(part => part.stage_count())), stage_limit)
@@ -256,8 +266,8 @@ pub fn float_win_chances(
   chances = concurrent.win_chances<Wide>(chains_of(entrants), race(entrants, stage_limit).chain)
 
   // Rounding could take a near certainty above 1, and a share of the total can't be.
-  sum = total(chances)
-  chances.map(chance => chance.over(sum).to_float())
+  whole = total(chances)
+  chances.map(chance => chance.over(whole).to_float())
 }
 
 fn multiply(factors: [Int]) -> Integer {

@@ -39,6 +39,11 @@ pub spec fn Ratio.compare(self, other: Ratio) -> Int {
   (@top * other.bottom - other.top * @bottom).sign()
 }
 
+pub spec fn sum(numbers: [Ratio]) -> Ratio {
+  first = numbers.first() else return whole(0)
+  first.plus(sum(numbers[1..]))
+}
+
 // Takes the number apart as a continued fraction, and puts it together again.
 spec fn lowest_terms(top: Int, bottom: Int) -> (Int, Int) {
   opaque

@@ -1,25 +1,45 @@
 // Combinations that run one part at a time: sequences and retries. Each lays its parts' stages out
 // in a row, and points the moves that finished a part at whatever comes next.
 
-import ./chain { Chain, Entry, Move, is_certain, leads_on, surely, ways_in }
+part proofs/sequence
+
+import ./chain { Chain, Entry, Move, is_certain, leads_on, surely, ways_in, ways_out }
+import ./equations { are_times, balances, from_start, has_mean }
 import ./fraction { Fraction }
-import ./ways { total_ignores_stages }
+import ./ratio { Ratio, associates, distributes, identities, regroups, sum, whole }
+import ./ways {
+  Way, at, moved, total_ignores_stages, total_of_joined, total_of_moved, total_of_one, total_weight,
+  weighted, weighted_of_joined, weighted_of_one, weighted_of_scaled,
+}
 
 pub fn sequence(parts: [read Chain]) -> Chain {
   require parts.size > 0
 
   claim result.size() == parts.sum(part => part.size())
+  claim every means: List<Ratio> {
+    if have_means(parts, means) { has_mean(result, sum(means)) }
+  } by {
+    means_add_up(result, parts, means)
+  }
 
   var layout = Layout { stages: [], finish: parts.sum(part => part.size()) }
   for index, part in parts {
     invariant layout.stages.size == parts[..index].sum(each => each.size())
+    invariant holds_parts(layout.stages, parts, index)
 
     after = layout.stages.size + part.size()
     exits = if index + 1 < parts.size { start_at(parts[index + 1], after) } else { surely(after) }
+    prove ways_in(exits) == entrance(parts, index + 1) by { unfold entrance(parts, index + 1) }
+    spec before = layout.stages
     layout.add(part, exits)
+    proof holds_one_more(before, layout.stages, parts, index)
   }
 
   Chain(parts[0].start, take layout.stages)
+}
+
+spec fn have_means(parts: [read Chain], means: [Ratio]) -> Bool {
+  means.size == parts.size and every i, part in parts { has_mean(part, means[i]) }
 }
 
 // Repeats the attempt until one succeeds. The pause is laid out first, so that it leads on to the
@@ -75,11 +95,18 @@ fn Layout.add(edit self, part: Chain, exits: [Entry]) {
   proved require any exit in exits { exit.stage >= @stages.size + part.size() }
 
   claim @stages.size == old @stages.size + part.size() and @finish == old @finish
+  claim every i, moves in old @stages { @stages[i] == moves }
+  claim holds_part(@stages, old @stages.size, part, ways_in(exits))
 
   offset = @stages.size
   for stage, moves in part.stages {
     invariant @stages.size == offset + stage and @finish == old @finish
     invariant every done, row in @stages { leads_on(row, done, @finish) }
+    invariant every i, row in old @stages { @stages[i] == row }
+    invariant every i in 0..stage {
+      ways_out(@stages[offset + i])
+        == redirected(ways_out(part.stages[i]), part.size(), offset, ways_in(exits))
+    }
 
     @stages.push(redirect(moves, part.size(), offset, exits))
   }
@@ -101,8 +128,13 @@ fn redirect(moves: [Move], size: Size, offset: Size, exits: [Entry]) -> List<Mov
     }
   }
 
+  claim ways_out(result) == redirected(ways_out(moves), size, offset, ways_in(exits))
+
   var found = List<Move>()
-  for move in moves {
+  for done, move in moves {
+    invariant ways_out(found) == redirected(ways_out(moves)[..done], size, offset, ways_in(exits))
+
+    prove ways_out(moves)[..done + 1][..done] == ways_out(moves)[..done]
     if move.to < size {
       found.push(Move { ..move, to: offset + move.to })
     } else {
@@ -116,6 +148,7 @@ fn redirect(moves: [Move], size: Size, offset: Size, exits: [Entry]) -> List<Mov
 fn share_out(rate: Fraction, exits: [Entry]) -> List<Move> {
   claim result.size == exits.size
   claim every i, exit in exits { result[i].to == exit.stage }
+  claim ways_out(result) == moved(ways_in(exits), 0, rate.value())
 
   exits.map(exit => Move { to: exit.stage, rate: rate.mul(exit.chance) })
 }
@@ -124,6 +157,7 @@ fn share_out(rate: Fraction, exits: [Entry]) -> List<Move> {
 fn start_at(part: Chain, offset: Size) -> List<Entry> {
   claim result.size > 0
   claim every entry in result { offset <= entry.stage < offset + part.size() }
+  claim ways_in(result) == shifted(ways_in(part.start), offset)
   claim is_certain(result) by { total_ignores_stages(ways_in(result), ways_in(part.start)) }
 
   part.start.map(entry => Entry { ..entry, stage: offset + entry.stage })

@@ -62,6 +62,31 @@ pub proof fn total_of_moved(ways: [Way], offset: Int, factor: Ratio) {
   }
 }
 
+pub proof fn weighted_of_joined(a: [Way], b: [Way], values: [Ratio]) {
+  claim weighted(a + b, values) == weighted(a, values).plus(weighted(b, values))
+
+  identities(weighted(a, values))
+  if b.last() is some(last) {
+    rest = b[..b.size - 1]
+    weighted_of_joined(a, rest, values)
+    prove (a + b)[..a.size + b.size - 1] == a + rest
+    associates(weighted(a, values), weighted(rest, values), last.weight.times(at(values, last.to)))
+  }
+}
+
+pub proof fn weighted_of_scaled(ways: [Way], factor: Ratio, values: [Ratio]) {
+  claim weighted(moved(ways, 0, factor), values) == factor.times(weighted(ways, values))
+
+  identities(factor)
+  if ways.last() is some(last) {
+    rest = ways[..ways.size - 1]
+    weighted_of_scaled(rest, factor, values)
+    prove moved(ways, 0, factor)[..ways.size - 1] == moved(rest, 0, factor)
+    associates(factor, last.weight, at(values, last.to))
+    distributes(factor, weighted(rest, values), last.weight.times(at(values, last.to)))
+  }
+}
+
 pub proof fn total_ignores_stages(a: [Way], b: [Way]) {
   require a.size == b.size, every i in 0..a.size { a[i].weight == b[i].weight }
 
