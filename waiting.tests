@@ -1,3 +1,5 @@
+import ./tests/recipe { Recipe, every_kind }
+
 type Small = Int where 1 <= it <= 12
 
 test "the moments of one stage are k! / rate^k" {
@@ -26,4 +28,50 @@ test "the stage limit can be reached and raised, but not passed" {
   expect erlang(10_001, Fraction(1)) fails TooManyStages { limit: 10_000, .. }
   expect erlang(10_001, Fraction(1), stage_limit: 10_001).stage_count() == 10_001
   expect erlang(Int.max_value(), Fraction(1)) fails TooManyStages { .. }
+}
+
+// The claims are about the mean and the variance that src/equations.stet defines. This checks that
+// the solver finds those: its answers from each stage have to meet the equations exactly.
+fn expect_first_step_equations(wait: Wait) {
+  rates = Rates<Fraction>.of(wait.chain)
+  size = wait.stage_count()
+
+  // `left[stage][k]` is the mean of the k-th power of the time that's left from a stage.
+  var left = List<List<Fraction>>()
+  for stage in 0..size {
+    start = List.filled_by(size, i => Fraction(Int(i == stage)))
+    left.push([Fraction(1)] + solver.moments(Rates { ..rates, start }, 3))
+  }
+
+  left.push(List.filled(4, Fraction(0)))
+
+  moments = wait.moments(3)
+  for k in 1..=3 {
+    for stage, moves in wait.chain.stages {
+      var gain = Fraction(0)
+      for move in moves {
+        gain = gain.add(move.rate.mul(left[stage][k].sub(left[move.to][k])))
+      }
+
+      expect gain == Fraction(k).mul(left[stage][k - 1])
+    }
+
+    var average = Fraction(0)
+    for entry in wait.chain.start {
+      average = average.add(entry.chance.mul(left[entry.stage][k]))
+    }
+
+    expect moments[k - 1] == average
+  }
+
+  expect wait.mean() == moments[0]
+  expect wait.variance() == moments[1].sub(moments[0].mul(moments[0]))
+}
+
+test "a random wait's moments meet the first-step equations" (recipe: Recipe) {
+  expect_first_step_equations(recipe.wait())
+}
+
+test "each kind of wait has moments that meet the first-step equations" {
+  for wait in every_kind() { expect_first_step_equations(wait) }
 }

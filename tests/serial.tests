@@ -4,13 +4,14 @@ import waiting {
 }
 
 import ./model { Drawn }
+import ./recipe { Recipe, every_kind }
 
 type Parts = List<Drawn> where 1 <= it.size <= 4
+type Recipes = List<Recipe> where 1 <= it.size <= 8
 type Fifths = Int where 0 <= it <= 5
 type Attempts = Int where 1 <= it <= 4
 
-test "a sequence's mean and variance are exactly the sums of its parts'" (drawn: Parts) {
-  parts = drawn.map(part => part.wait())
+fn expect_sums(parts: [Wait]) {
   var mean = Fraction(0), variance = Fraction(0)
   for part in parts {
     mean = mean.add(part.mean())
@@ -19,6 +20,27 @@ test "a sequence's mean and variance are exactly the sums of its parts'" (drawn:
 
   wait = sequence(parts)
   expect wait.mean() == mean and wait.variance() == variance
+}
+
+test "a sequence's mean and variance are exactly the sums of its parts'" (drawn: Parts) {
+  expect_sums(drawn.map(part => part.wait()))
+}
+
+test "a sequence adds up whatever its parts are made of" (recipes: Recipes) {
+  expect_sums(recipes.map(recipe => recipe.wait()))
+}
+
+test "each kind of wait adds up after each other kind, and in a long sequence" {
+  kinds = every_kind()
+  var long = List<Wait>()
+  for first in kinds {
+    for second in kinds {
+      expect_sums([first, second])
+      long.extend([first, second])
+    }
+  }
+
+  expect_sums(long)
 }
 
 test "a tenth and two tenths make three tenths" {
