@@ -56,6 +56,11 @@ pub fn Drawn.is_trapped(self, stage: Int) -> Bool {
   })
 }
 
+// Whether it's in a trap itself, and not just on the way to one.
+pub fn Drawn.is_in_trap(self, stage: Int) -> Bool {
+  @is_trapped(stage) and [0, 1, 2, 3].all(later => not @leads(stage, later) or @leads(later, stage))
+}
+
 // Solves m = order * previous / rate + chances * m for each order, by Gauss-Jordan elimination.
 pub fn Drawn.moments(self, count: Int) -> List<Fraction> {
   var previous = List.filled(4, Fraction(1)), found = List<Fraction>()

@@ -27,7 +27,7 @@ test "a review that sends a quarter of the drafts back" {
 // A network is refused just if it has a trap, and otherwise has the model's moments.
 fn expect_like_model(drawn: Drawn) {
   wait = network(drawn.start(), drawn.described()) catch Trapped(trap) {
-    expect drawn.is_trapped(trap.stage.to_int() else panic("the names are numbers"))
+    expect drawn.is_in_trap(trap.stage.to_int() else panic("the names are numbers"))
     return
   }
 
