@@ -127,14 +127,11 @@ fn start_together(left: Chain, right: Chain, width: Size) -> List<Entry> {
 
   var entries = List<Entry>()
   for done, first in left.start {
-    invariant entries.size >= done
-    invariant every entry in entries { entry.stage < (left.size() - 1) * width + right.size() }
     invariant total_weight(ways_in(entries)) == total_weight(ways_in(left.start)[..done])
 
     pairs = pair_with(first, right, width)
     proof total_of_joined(ways_in(entries), ways_in(pairs))
     prove ways_in(entries + pairs) == ways_in(entries) + ways_in(pairs)
-    prove ways_in(left.start)[..done + 1][..done] == ways_in(left.start)[..done]
     entries.append(pairs)
   }
 

@@ -165,8 +165,6 @@ proof fn Fraction.is_answer(self, x: Fraction, y: Fraction) {
 
   school_rules(a, b, c, d)
   @has_value(a * d + c * b, b * d)
-  @has_value(a * d - c * b, b * d)
-  @has_value(a * c, b * d)
 }
 
 proof fn Fraction.is_quotient(self, x: Fraction, y: Fraction) {

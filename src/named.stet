@@ -55,7 +55,6 @@ fn total_chance(entries: [Entry]) -> Fraction {
   for done, entry in entries {
     invariant sum.value() == total_weight(ways_in(entries)[..done])
 
-    prove ways_in(entries)[..done + 1][..done] == ways_in(entries)[..done]
     sum = sum.add(entry.chance)
   }
 

@@ -68,7 +68,6 @@ proof fn lowest_terms_are_unique(a: Int, b: Int, c: Int, d: Int) {
   unfold lowest_terms(a, b)
   unfold lowest_terms(c, d)
   prove a.floor_div(b) == c.floor_div(d)
-  prove a.floor_mod(b) * d == c.floor_mod(d) * b
   if a.floor_mod(b) != 0 {
     lowest_terms_are_unique(b, a.floor_mod(b), d, c.floor_mod(d))
   }
@@ -79,8 +78,6 @@ pub proof fn equal_ratios(a: Int, b: Int, c: Int, d: Int) {
 
   claim (ratio(a, b) == ratio(c, d)) == (a * d == c * b)
 
-  unfold ratio(a, b)
-  unfold ratio(c, d)
   if a * d == c * b { lowest_terms_are_unique(a, b, c, d) }
 }
 
@@ -109,7 +106,6 @@ pub proof fn identities(x: Ratio) {
   school_rules(x.top, x.bottom, 0, 1)
   school_rules(0, 1, x.top, x.bottom)
   school_rules(x.top, x.bottom, 1, 1)
-  school_rules(1, 1, x.top, x.bottom)
   equal_ratios(0, x.bottom, 0, 1)
 }
 
@@ -124,10 +120,6 @@ pub proof fn associates(x: Ratio, y: Ratio, z: Ratio) {
   (a, b, c, d, e, f) = (x.top, x.bottom, y.top, y.bottom, z.top, z.bottom)
   identities(x)
   identities(z)
-  unfold x.plus(y)
-  unfold y.plus(z)
-  unfold x.times(y)
-  unfold y.times(z)
   school_rules(a * d + c * b, b * d, e, f)
   school_rules(a, b, c * f + e * d, d * f)
   school_rules(a * c, b * d, e, f)
@@ -140,9 +132,6 @@ pub proof fn distributes(x: Ratio, y: Ratio, z: Ratio) {
 
   distributes_on_left(x, y, z)
   distributes_on_left(z, x, y)
-  commutes(z, x.plus(y))
-  commutes(z, x)
-  commutes(z, y)
 }
 
 proof fn distributes_on_left(x: Ratio, y: Ratio, z: Ratio) {
@@ -150,9 +139,6 @@ proof fn distributes_on_left(x: Ratio, y: Ratio, z: Ratio) {
 
   (a, b, c, d, e, f) = (x.top, x.bottom, y.top, y.bottom, z.top, z.bottom)
   identities(x)
-  unfold y.plus(z)
-  unfold x.times(y)
-  unfold x.times(z)
   school_rules(a, b, c * f + e * d, d * f)
   school_rules(a * c, b * d, a * e, b * f)
   equal_ratios(a * (c * f + e * d), b * (d * f), a * c * (b * f) + a * e * (b * d), b * d * (b * f))
@@ -163,7 +149,6 @@ pub proof fn regroups(a: Ratio, b: Ratio, c: Ratio, d: Ratio) {
 
   associates(a, b, c.plus(d))
   associates(b, c, d)
-  commutes(b, c)
   associates(c, b, d)
   associates(a, c, b.plus(d))
 }
@@ -175,7 +160,6 @@ pub proof fn undoes(x: Ratio, y: Ratio) {
   (a, b, c, d) = (x.top, x.bottom, y.top, y.bottom)
   identities(x)
   identities(y)
-  school_rules(a, b, c, d)
   school_rules(a * d - c * b, b * d, c, d)
   school_rules(a * d + c * b, b * d, c, d)
   equal_ratios(a * d * d, b * d * d, a, b)
@@ -199,6 +183,4 @@ pub proof fn signs(x: Ratio, y: Ratio) {
   claim if x.top >= 0 and y.top >= 0 { x.plus(y).top.sign() == (x.top + y.top).sign() }
 
   unfold x.minus(y)
-  unfold x.times(y)
-  unfold x.plus(y)
 }

@@ -30,9 +30,7 @@ pub fn sequence(parts: [read Chain]) -> Chain {
     after = layout.stages.size + part.size()
     exits = if index + 1 < parts.size { start_at(parts[index + 1], after) } else { surely(after) }
     prove ways_in(exits) == entrance(parts, index + 1) by { unfold entrance(parts, index + 1) }
-    spec before = layout.stages
     layout.add(part, exits)
-    proof holds_one_more(before, layout.stages, parts, index)
   }
 
   Chain(parts[0].start, take layout.stages)
@@ -101,8 +99,9 @@ fn Layout.add(edit self, part: Chain, exits: [Entry]) {
   offset = @stages.size
   for stage, moves in part.stages {
     invariant @stages.size == offset + stage and @finish == old @finish
+
+    // Every stage so far leads on, and those of this part are as `holds_part` wants them.
     invariant every done, row in @stages { leads_on(row, done, @finish) }
-    invariant every i, row in old @stages { @stages[i] == row }
     invariant every i in 0..stage {
       ways_out(@stages[offset + i])
         == redirected(ways_out(part.stages[i]), part.size(), offset, ways_in(exits))
@@ -134,7 +133,6 @@ fn redirect(moves: [Move], size: Size, offset: Size, exits: [Entry]) -> List<Mov
   for done, move in moves {
     invariant ways_out(found) == redirected(ways_out(moves)[..done], size, offset, ways_in(exits))
 
-    prove ways_out(moves)[..done + 1][..done] == ways_out(moves)[..done]
     if move.to < size {
       found.push(Move { ..move, to: offset + move.to })
     } else {

@@ -26,11 +26,7 @@ pub spec fn moved(ways: [Way], offset: Int, factor: Ratio) -> [Way] {
   ways.map(way => Way { to: offset + way.to, weight: factor.times(way.weight) })
 }
 
-pub proof fn total_of_one(way: Way) {
-  claim total_weight([way]) == way.weight
-
-  identities(way.weight)
-}
+pub proof fn total_of_one(way: Way) { claim total_weight([way]) == way.weight }
 
 pub proof fn weighted_of_one(way: Way, values: [Ratio]) {
   claim weighted([way], values) == way.weight.times(at(values, way.to))
@@ -45,7 +41,6 @@ pub proof fn total_of_joined(a: [Way], b: [Way]) {
   if b.last() is some(last) {
     rest = b[..b.size - 1]
     total_of_joined(a, rest)
-    prove (a + b)[..a.size + b.size - 1] == a + rest
     associates(total_weight(a), total_weight(rest), last.weight)
   }
 }
@@ -69,7 +64,6 @@ pub proof fn weighted_of_joined(a: [Way], b: [Way], values: [Ratio]) {
   if b.last() is some(last) {
     rest = b[..b.size - 1]
     weighted_of_joined(a, rest, values)
-    prove (a + b)[..a.size + b.size - 1] == a + rest
     associates(weighted(a, values), weighted(rest, values), last.weight.times(at(values, last.to)))
   }
 }

@@ -37,8 +37,6 @@ proof fn one_solution(chain: Chain, gains: [Ratio], a: [Ratio], b: [Ratio]) {
   never_above(chain, gains, a, b)
   never_above(chain, gains, b, a)
   prove every i in 0..a.size { a[i] == b[i] } by {
-    identities(a[i])
-    identities(b[i])
     equal_ratios(a[i].top, a[i].bottom, b[i].top, b[i].bottom)
   }
 }
@@ -102,10 +100,6 @@ proof fn order_is_transitive(x: Ratio, y: Ratio, z: Ratio) {
   require x.compare(y) >= 0, y.compare(z) >= 0
 
   claim x.compare(z) >= 0
-
-  prove x.top * y.bottom * z.bottom >= y.top * x.bottom * z.bottom
-  prove y.top * z.bottom * x.bottom >= z.top * y.bottom * x.bottom
-  prove (x.top * z.bottom - z.top * x.bottom) * y.bottom >= 0
 }
 
 proof fn slack_fills_gap(a: Ratio, b: Ratio, gap: Ratio) {
@@ -115,10 +109,8 @@ proof fn slack_fills_gap(a: Ratio, b: Ratio, gap: Ratio) {
 
   signs(gap, a.minus(b))
   undoes(a, b)
-  undoes(gap, a.minus(b))
   associates(slack, a.minus(b), b)
   commutes(a, slack)
-  commutes(b, gap)
 }
 
 // A stage at which two solutions are `gap` apart has no move to where they're closer.
@@ -143,8 +135,6 @@ proof fn no_slack(
   distributes(rate, here, gap)
   associates(gain, weighted(moves, b), rate.times(gap))
   associates(gain, weighted(moves, a), weighted(moves, slack))
-  prove left.plus(weighted(moves, slack)) == left
-  commutes(left, weighted(moves, slack))
   undoes(weighted(moves, slack), left)
   undoes(whole(0), left)
   identities(left)

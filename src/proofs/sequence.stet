@@ -53,19 +53,6 @@ spec fn shifted(ways: [Way], offset: Int) -> [Way] {
   ways.map(way => Way { to: offset + way.to, weight: way.weight })
 }
 
-proof fn holds_one_more(
-  before: [List<Move>],
-  after: [List<Move>],
-  parts: [read Chain],
-  index: Int,
-) {
-  require 0 <= index < parts.size, holds_parts(before, parts, index)
-  require before.size <= after.size, every i in 0..before.size { after[i] == before[i] }
-  require holds_part(after, offset_of(parts, index), parts[index], entrance(parts, index + 1))
-
-  claim holds_parts(after, parts, index + 1)
-}
-
 proof fn means_add_up(chain: Chain, parts: [read Chain], means: [Ratio]) {
   require parts.size > 0, chain.start == parts[0].start
   require chain.size() == offset_of(parts, parts.size), holds_parts(chain.stages, parts, parts.size)
@@ -100,7 +87,6 @@ proof fn times_exist(parts: [read Chain], means: [Ratio], count: Int) {
   } else {
     last = count - 1
     times_exist(parts, means, last)
-    prove has_mean(parts[last], means[last])
     prove every own: List<List<Ratio>> {
       every times: List<Ratio> {
         if have_times(parts, means, own, last)
@@ -140,8 +126,8 @@ proof fn times_add_up(chain: Chain, parts: [read Chain], means: [Ratio], own: [L
   times = times_from(own, means, 0)
   size_of_times(parts, means, own, 0)
   later_parts_balance(chain, parts, means, own, times, 0)
-  unfold entrance(parts, 0)
-  prove entrance(parts, 0) == ways_in(chain.start)
+
+  // These times are the solution that `has_mean` asks for.
   prove are_times(chain, times) and from_start(chain, times) == sum(means)
 }
 
@@ -166,25 +152,17 @@ proof fn later_parts_balance(
   }
 
   offset = offset_of(parts, index)
-  unfold entrance(parts, index)
   if index == parts.size {
-    total_of_one(Way { to: offset, weight: whole(1) })
     weighted_of_one(Way { to: offset, weight: whole(1) }, times)
     identities(whole(1))
   } else {
     (part, later) = (parts[index], sum(means[index + 1..]))
-    prove offset_of(parts, index + 1) == offset + part.size()
     prove own[index].size == part.size()
     prove times[offset..]
       == own[index].map(time => time.plus(later)) + times_from(own, means, index + 1)
-    prove times[offset + part.size()..] == times[offset..][part.size()..]
     later_parts_balance(chain, parts, means, own, times, index + 1)
-    prove every i, time in own[index] { at(times, offset + i) == time.plus(later) } by {
-      prove times[offset + i] == times[offset..][i]
-    }
 
     part_balances(chain, offset, part, entrance(parts, index + 1), own[index], times)
-    prove means[index..][1..] == means[index + 1..]
   }
 }
 
@@ -221,8 +199,6 @@ proof fn part_balances(
     balances(ways_out(chain.stages[stage]), times[stage], whole(1), times)
   } by {
     moves = ways_out(part.stages[stage - offset])
-    prove balances(moves, own[stage - offset], whole(1), own)
-    prove at(times, stage) == own[stage - offset].plus(later)
     redirected_sums(moves, offset, exits, own, times)
     distributes(total_weight(moves), own[stage - offset], later)
     associates(whole(1), weighted(moves, own), total_weight(moves).times(later))

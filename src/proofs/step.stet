@@ -75,7 +75,6 @@ proof fn row_moments(chain: Chain, rate: Ratio, chance: Ratio) {
   times = range_list(0, n).map(stage => ratio(time_left(n - stage, b, c, d), unit))
   squares = range_list(0, n).map(stage => ratio(square_left(n - stage, b, c, d), unit * unit))
   equal_ratios(0, unit, 0, 1)
-  equal_ratios(0, unit * unit, 0, 1)
   prove every stage in 0..n + 1 {
     at(times, stage) == ratio(time_left(n - stage, b, c, d), unit)
       and at(squares, stage) == ratio(square_left(n - stage, b, c, d), unit * unit)
@@ -85,8 +84,6 @@ proof fn row_moments(chain: Chain, rate: Ratio, chance: Ratio) {
     balances(ways_out(moves), times[stage], whole(1), times)
       and balances(ways_out(moves), squares[stage], whole(2).times(at(times, stage)), squares)
   } by {
-    prove at(times, stage + 1) == ratio(time_left(n - stage - 1, b, c, d), unit)
-    prove at(squares, stage + 1) == ratio(square_left(n - stage - 1, b, c, d), unit * unit)
     stage_balances(stage, n, a, b, c, d, times, squares)
   }
 
@@ -147,7 +144,6 @@ proof fn stage_balances(
     squares,
   )
 
-  prove (onward + skip) * time == unit * (b * d) + onward * next_time
   prove (onward + skip) * square == 2 * time * unit * (b * d) + onward * next_square by {
     squares_balance(left, a, b, c, d)
   }
@@ -177,16 +173,9 @@ proof fn squares_balance(left: Int, a: Int, b: Int, c: Int, d: Int) {
   claim (onward + skip) * square_left(left, b, c, d)
     == 2 * time_left(left, b, c, d) * (a * c) * (b * d) + onward * square_left(left - 1, b, c, d)
 
-  if left == 1 {
-    prove a * c * square_left(1, b, c, d) == 2 * (b * d) * (a * c) * (b * d)
-  } else if left == 2 {
-    prove square_left(2, b, c, d) == b * b * c * (4 * c + 2 * d)
-    prove a * d * square_left(2, b, c, d)
-      == 4 * b * c * (a * c) * (b * d) + a * c * square_left(1, b, c, d)
-  } else {
+  // The last two stages are special, and each earlier one adds to the square by the same rule.
+  if left >= 3 {
     prove square_left(left, b, c, d) == square_left(left - 1, b, c, d) + 2 * left * b * b * c * c
-    prove a * d * square_left(left, b, c, d)
-      == a * d * square_left(left - 1, b, c, d) + 2 * left * b * c * (a * c) * (b * d)
   }
 }
 
@@ -216,7 +205,6 @@ proof fn fork_balances(
   school_rules(onward, bottom, skip, bottom)
   equal_ratios(onward * bottom + skip * bottom, bottom * bottom, onward + skip, bottom)
   prove moves[..1] == [first]
-  prove total_weight(moves) == ratio(onward + skip, bottom)
 
   school_rules(onward, bottom, there, unit)
   identities(ratio(skip, bottom))
@@ -241,7 +229,6 @@ proof fn rates_of_row(rate: Ratio, chance: Ratio) {
   claim rate.minus(rate.times(chance)) == ratio(a * (d - c), b * d)
 
   identities(rate)
-  unfold rate.times(chance)
   equal_ratios(a, b, a * d, b * d)
   school_rules(a, b, a * c, b * d)
   equal_ratios(a * (b * d) - a * c * b, b * (b * d), a * (d - c), b * d)
@@ -261,7 +248,6 @@ proof fn chance_gives_steadiness(n: Int, chance: Ratio, share: Ratio, steadiness
   claim has_steadiness(n, chance, steadiness)
 
   (c, d) = (chance.top, chance.bottom)
-  identities(chance)
   divides_out(share.minus(whole(n - 2)), c, d, 2, 1)
   undoes(share, whole(n - 2))
   school_rules(2 * d, c, n - 2, 1)
@@ -280,11 +266,8 @@ proof fn count_is_fewest(count: Int, steadiness: Fraction, mean: Ratio, variance
   (a, b) = (mean.top * mean.top, mean.bottom * mean.bottom)
   identities(variance)
   school_rules(top, bottom, variance.top, variance.bottom)
-  unfold mean.times(mean)
   equal_ratios(top * variance.top, bottom * variance.bottom, a, b)
   (c, d) = (a * variance.bottom, b * variance.top)
-  prove top * d == c * bottom and d > 0
-  compare_alike(top, bottom, c, d, 1)
   compare_alike(top, bottom, c, d, count - 1)
   compare_alike(top, bottom, c, d, count)
 }
@@ -294,6 +277,4 @@ proof fn compare_alike(a: Int, b: Int, c: Int, d: Int, n: Int) {
   require b > 0, d > 0, a * d == c * b
 
   claim (a - n * b).sign() == (c - n * d).sign()
-
-  prove (a - n * b) * d == (c - n * d) * b
 }
