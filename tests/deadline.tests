@@ -69,6 +69,13 @@ test "deadlines may be past, endless, repeated and in any order" {
   expect wait.chance_by(F64.nan()) fails Invalid.deadline_is_nan
 }
 
+test "a past deadline is surely missed and an endless one never is, however far apart rates are" {
+  wait = sequence([exponential(power_of_ten(100)), exponential(power_of_ten(-100))])
+  expect wait.chance_after(each(0.0, -1.0, -F64.infinity())) == 1.0
+  expect wait.chance_after(F64.infinity()) == 0.0 and wait.chance_by(F64.infinity()) == 1.0
+  expect wait.chance_after(F64.nan()) fails Invalid.deadline_is_nan
+}
+
 test "a rate that no float can hold is refused" {
   expect exponential(power_of_ten(each(-400, 400))).chance_by(1.0) fails BeyondFloats {}
 }

@@ -35,3 +35,12 @@ test "an answer that no float can hold is refused" {
   expect exponential(power_of_ten(each(-400, 400))).float_mean() fails BeyondFloats {}
   expect exponential(power_of_ten(each(-200, 200))).float_variance() fails BeyondFloats {}
 }
+
+test "an answer that's so small that a float would lose some of its digits is refused" {
+  expect exponential(power_of_ten(310)).float_mean() fails BeyondFloats {}
+
+  // Here the mean of the square still fits, and the variance is half of it.
+  wait = exponential(power_of_ten(153).mul(Fraction(8)))
+  expect wait.float_moments(2) succeeds
+  expect wait.float_variance() fails BeyondFloats {}
+}

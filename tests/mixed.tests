@@ -18,6 +18,7 @@ fn expect_fair_race(wait: Wait) {
   rate = Fraction(2, 3)
   entrants = [wait, exponential(rate)]
   expect_a_winner(entrants)
+  expect float_win_chances([wait]) == [1.0]
   expect win_chances(entrants)[1] == rate.mul(race(entrants).mean())
   expect race(entrants).mean().add(parallel(entrants).mean()) == wait.mean().add(Fraction(3, 2))
 }

@@ -93,6 +93,14 @@ test "a description that means nothing is refused" {
   expect network(from("a"), [Stage { ..a, next: [odd] }]) fails Invalid.not_a_chance(_)
 }
 
+test "a start that falls short of 1 is refused, and so is an unknown stage that's never taken" {
+  (a, half) = (stage("a", []), Fraction(1, 2))
+  expect network([Branch { to: "a", chance: half }], [a]) fails Invalid.start_is_not_one(half)
+
+  typo = Branch { to: "b", chance: Fraction(0) }
+  expect network(from("a"), [Stage { ..a, next: [typo] }]) fails Invalid.unknown_stage("b")
+}
+
 test "a network keeps to the stage limit" {
   stages = [stage("a", ["b"]), stage("b", [])]
   expect network(from("a"), stages, stage_limit: 2).stage_count() == 2

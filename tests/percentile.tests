@@ -34,5 +34,7 @@ test "a percentile is at least 0 and below 100" {
 
 test "a percentile that floats can't find is refused" {
   expect exponential(Fraction(1)).percentile(1e-305) fails BeyondFloats {}
+  expect exponential(Fraction(1)).percentile(0.9e-200) fails BeyondFloats {}
+  expect agree(exponential(Fraction(1)).percentile(1e-200), 1e-202, 12)
   expect erlang(100, power_of_ten(-307)).percentile(50.0) fails BeyondFloats {}
 }

@@ -17,6 +17,11 @@ test "a loop that's almost never left ends like one slow stage" {
   expect agree(wait.chance_by(1e20), 1e-10, 9)
 }
 
+test "one stage that's almost always repeated is just one slow stage" {
+  wait = retry(exponential(Fraction(1)), Fraction(1).sub(power_of_ten(-100)))
+  expect agree(wait.percentile(50.0), 1e100 * (2.0).ln(), 12)
+}
+
 test "a very fast part beside a wait changes none of its chances" (drawn: Drawn) {
   wait = drawn.wait()
   time = float(wait.mean())
