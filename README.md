@@ -68,17 +68,34 @@ Most questions about 10,000 stages take between a few milliseconds and a few sec
 
 ## What's proved
 
-- Every stage of every wait has a path to the finish. For a network that you describe, that's checked on every call, and for everything else it follows from how the wait is built.
-- No call returns a wait with more stages than its limit.
-- A sequence, race, parallel wait or retry has the number of stages in the table. If its other arguments are valid, it's refused just when that's over the limit, and a call that's refused hasn't begun to build.
-- Adding, subtracting, multiplying and dividing fractions is exact. That a canceled factor leaves no remainder is checked on every call.
+**Means and spreads.** A wait's mean and variance are defined by the usual equations between its stages (src/equations.stet), and it's proved that those never have two solutions.
 
-These cover the calls that return. The package isn't proved free of panics.
+- A step is built with exactly the mean and the spread or variance that it was given.
+- If each part of a sequence has a mean, the sequence is built with exactly their sum as its mean, however many parts it has and whatever they're made of.
+- These proofs stop at the wait that's built. That every wait has a mean, and that `mean()` and `variance()` find the defined values, is only tested.
+
+**Finishing.**
+
+- Every wait's start chances add up to exactly 1, and each of its stages has a path to the finish. For a network that you describe, the paths are checked on every call, and for everything else they follow from how the wait is built.
+- A `retry` is refused as trapped just if it always fails. If the attempt begins with a network that you described, the stage that's named is one that the network can begin in.
+
+**The stage limit.**
+
+- No call returns a wait with more stages than its limit.
+- A step, a row of stages, a sequence, a race, a parallel wait or a retry has the number of stages in the table. If its other arguments are valid, it's refused just when that's over the limit, and a call that's refused hasn't begun to build.
+- `win_chances` and `float_win_chances` are refused just when their race would be, and before it's built.
+- A network is refused for its size just when it describes more stages than the limit, and before it's built.
+
+**Fractions.** Adding, subtracting, multiplying, dividing, comparing and rounding up are exact. That a canceled factor leaves no remainder is checked on every call.
+
+These cover the calls that return or are refused. The package isn't proved free of panics.
 
 ## What's only tested
 
-- That a sequence's mean and variance are exactly the sums of its parts', and that a step has exactly its mean and spread.
-- That a network is only refused as trapped if it is, and that the stage named is trapped. That and its moments are compared with a plain model, on random networks and on every way to link three stages.
+- That `mean()`, `variance()` and `moments(n)` are right. On waits of every kind and on random combinations of them, the first three moments are put back into the equations, and a sequence's mean and variance are compared with the sums of its parts'.
+- That a network is built as it's described, that it's only refused as trapped if it is, and that the stage named is in the trap itself. These are compared with plain models, on every way to link three stages and on random networks of up to eight.
 - The moments of races, parallel waits and retries, and that the chances of winning add up to 1, against formulas and identities.
-- Deadlines, percentiles and all other float answers, against formulas and the exact answers.
+- Deadlines, percentiles and all other float answers, against formulas and the exact answers, with rates from 1e-330 to 1e330.
+- That each call's limit is 10,000 by default, and the sizes that a refusal reports.
 - That fractions are in lowest terms.
+- What the example above and the demo print, which scripts in test/ check.

@@ -78,7 +78,8 @@ fn chance_of_last_stage(count: Size, steadiness: Fraction) -> Fraction {
   chance
 }
 
-// A single stage is always taken.
+// Returns a row of stages whose last is only taken with this chance, and is that much slower. In a
+// row of one, the chance has to be 1.
 fn with_optional_last_stage(count: Size, rate: Fraction, chance: Fraction) -> Chain {
   require count >= 1, rate.is_positive(), chance.is_positive()
   proved require count >= 2 or chance.value() == whole(1)
