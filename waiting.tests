@@ -75,3 +75,10 @@ test "a random wait's moments meet the first-step equations" (recipe: Recipe) {
 test "each kind of wait has moments that meet the first-step equations" {
   for wait in every_kind() { expect_first_step_equations(wait) }
 }
+
+test "a stage that's listed twice in a start doesn't make a race of one stage any larger" {
+  half = Branch { to: "a", chance: Fraction(1, 2) }
+  entrant = network([half, half], [Stage { name: "a", rate: Fraction(1) }])
+  wait = race(List.filled(12, entrant), stage_limit: 1)
+  expect wait.chain.start.size == 1 and wait.mean() == Fraction(1, 12)
+}
