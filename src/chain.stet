@@ -18,6 +18,9 @@ pub type Chain { pub readonly start: List<Entry>, pub readonly stages: List<List
   claim every stage, moves in @stages { leads_on(moves, stage, @stages.size) }
   claim is_certain(@start)
 
+  // The starts of a race multiply as its stages do, so the stage limit has to hold them down too.
+  claim @start.size <= @stages.size
+
 // Whether the moves stay in the network, and one of them goes to a later stage or the finish.
 pub spec fn leads_on(moves: [Move], stage: Int, finish: Int) -> Bool {
   (every move in moves { move.to <= finish }) and any move in moves { move.to > stage }
@@ -45,6 +48,7 @@ pub fn Chain.new(take start: List<Entry>, take stages: List<List<Move>>) -> Chai
   proved require start.size > 0 and every entry in start { entry.stage < stages.size }
   proved require every stage, moves in stages { leads_on(moves, stage, stages.size) }
   proved require is_certain(start)
+  proved require start.size <= stages.size
 
   Chain { start, stages }
 }

@@ -121,12 +121,13 @@ fn last_of(left: Chain, right: Chain) -> Chain {
 }
 
 fn start_together(left: Chain, right: Chain, width: Size) -> List<Entry> {
-  claim result.size > 0
+  claim result.size == left.start.size * right.start.size
   claim every entry in result { entry.stage < (left.size() - 1) * width + right.size() }
   claim is_certain(result)
 
   var entries = List<Entry>()
   for done, first in left.start {
+    invariant entries.size == done * right.start.size
     invariant total_weight(ways_in(entries)) == total_weight(ways_in(left.start)[..done])
 
     pairs = pair_with(first, right, width)
@@ -140,7 +141,7 @@ fn start_together(left: Chain, right: Chain, width: Size) -> List<Entry> {
 
 // The ways to begin in which the left part begins with `first`.
 fn pair_with(first: Entry, right: Chain, width: Size) -> List<Entry> {
-  claim result.size > 0
+  claim result.size == right.start.size
     and every entry in result { entry.stage < first.stage * width + right.size() }
   claim total_weight(ways_in(result)) == first.chance.value() by {
     prove ways_in(result) == moved(ways_in(right.start), first.stage * width, first.chance.value())

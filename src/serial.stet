@@ -153,7 +153,7 @@ fn share_out(rate: Fraction, exits: [Entry]) -> List<Move> {
 
 // How a part begins, if its first stage has the number `offset`.
 fn start_at(part: Chain, offset: Size) -> List<Entry> {
-  claim result.size > 0
+  claim result.size == part.start.size
   claim every entry in result { offset <= entry.stage < offset + part.size() }
   claim ways_in(result) == shifted(ways_in(part.start), offset)
   claim is_certain(result) by { total_ignores_stages(ways_in(result), ways_in(part.start)) }
