@@ -36,16 +36,20 @@ pub fn to_chain(start: [Branch], stages: [Stage]) -> Chain fails Invalid | Trapp
   renumber(entries, moves, order)
 }
 
-// Looks up the branches' stages, and leaves out those that are never taken.
+// Looks up the branches' stages, and leaves out those that are never taken. Branches to the same
+// stage become one.
 fn resolve(branches: [Branch], numbers: Map<Text, Size>) -> List<Entry> {
-  var entries = List<Entry>()
+  var chances = Map<Size, Fraction>()
   for branch in branches {
     check_chance(branch.chance)
     stage = numbers.get(branch.to) else fail Invalid.unknown_stage(branch.to)
-    if branch.chance.is_positive() { entries.push(Entry { stage, chance: branch.chance }) }
+    if branch.chance.is_positive() {
+      edit sum = chances.get_or_insert(stage, Fraction(0))
+      sum = sum.add(branch.chance)
+    }
   }
 
-  entries
+  chances.map((stage, chance) => Entry { stage, chance })
 }
 
 fn total_chance(entries: [Entry]) -> Fraction {
@@ -122,7 +126,7 @@ fn renumber(start: [Entry], stages: [List<Move>], order: [Int]) -> Chain {
 
 fn is_chain(start: [Entry], stages: [List<Move>]) -> Bool {
   claim if result {
-    start.size > 0 and every entry in start { entry.stage < stages.size }
+    0 < start.size <= stages.size and every entry in start { entry.stage < stages.size }
   }
 
   claim if result {
@@ -135,5 +139,5 @@ fn is_chain(start: [Entry], stages: [List<Move>]) -> Bool {
     }
   }
 
-  start.size > 0 and start.all(entry => entry.stage < stages.size)
+  0 < start.size <= stages.size and start.all(entry => entry.stage < stages.size)
 }
