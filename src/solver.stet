@@ -10,17 +10,16 @@ import graph
 import ./arithmetic { Arithmetic, total }
 import ./rates { Rates, Term }
 
-// A stage after the higher stages of its group have been bypassed.
+// A stage at the time when it was bypassed. The stages that were left then have later rows.
 data Row<T: Arithmetic> {
   stage: Size,
-  rate: T,                  // How fast it's left, for a lower stage or for good.
-  escape: T,                // The chance that the group is then left for good.
-  lower: List<Term<T>>,     // The chance of going to each lower stage of the group.
-  bypassed: List<Term<T>>,  // The rate at which it passes through each higher stage.
-  exits: List<Term<T>>,     // The stage's own moves out of the group.
+  rate: T,                 // How fast it's left, for a later row or for good.
+  onward: List<Term<T>>,   // The chance of going to each later row.
+  inflows: List<Term<T>>,  // The rate at which each later row comes to it.
+  exits: List<Term<T>>,    // The stage's own moves out of the group.
 }
 
-// No group has a move to an earlier one, and each has its highest stage first.
+// No group has a move to an earlier one.
 pub type Solver<T: Arithmetic> { groups: List<List<Row<T>>> }
 
 pub fn Solver.new(rates: Rates<T>) -> Solver<T> {
@@ -33,6 +32,7 @@ pub fn Solver.new(rates: Rates<T>) -> Solver<T> {
     })
     .strongly_connected_components()
 
+  // The highest stage wins a tie, which keeps the fractions of a retry short.
   var groups = List<List<Row<T>>>()
   for members in reverse components.to_lists() {
     groups.push(eliminate(rates, members.sorted().reversed()))
@@ -46,10 +46,10 @@ pub fn Solver.time_in_stages(self, start: [T]) -> List<T> {
   // A stage's item is first the flow into it, and is then replaced by its time.
   var amounts = copy start
   for group in @groups {
-    for row in group { spread(edit amounts, row.stage, row.lower) }
+    for row in group { spread(edit amounts, row.stage, row.onward) }
     for row in reverse group {
-      amounts[row.stage] = amounts[row.stage].over(row.rate)
-      spread(edit amounts, row.stage, row.bypassed)
+      returning = total(row.inflows.map(inflow => amounts[inflow.stage].times(inflow.value)))
+      amounts[row.stage] = amounts[row.stage].plus(returning).over(row.rate)
       spread(edit amounts, row.stage, row.exits)
     }
   }
@@ -78,65 +78,83 @@ fn spread<T: Arithmetic>(edit amounts: [T], from: Size, shares: [Term<T>]) {
   }
 }
 
-// Returns the rows of one group, whose members are given from the highest down. In that order, a
-// retry only adds a term for each stage that an attempt can begin in.
+// Returns the rows of one group. Bypassing a stage links each of its sources to each of its
+// targets, so the next to go is always the one with the fewest such pairs (Markowitz). In any fixed
+// order, a hub could come first and link every stage to every other.
 fn eliminate<T: Arithmetic>(rates: Rates<T>, members: [Int]) -> List<Row<T>> {
-  places = Map.of_pairs(List.filled_by(members.size, place => (members[place], place)))
-  var rows = List<Row<T>>(), pending = Pending<T>.new(members.size)
+  var nodes = nodes_of(rates, members), rows = List<Row<T>>()
+  var queue =
+    Heap.of(List.filled_by(nodes.size, place => (nodes[place].pairs(), place)), (a, b) => a < b)
 
-  // Each row's `lower` by place in the group, which spares the inner loop a lookup.
-  var lower_places = List<List<Size>>()
-  for place, stage in members {
-    var escape = T.whole(0), exits = List<Term<T>>()
-    for move in rates.moves[stage] {
-      if places.get(move.stage) is some(target) {
-        pending.add(target, move.value)
-      } else {
-        escape = escape.plus(move.value)
-        if move.stage != rates.moves.size { exits.push(move) }
-      }
-    }
+  while queue.pop((a, b) => a < b) is some((pairs, place)) {
+    // A stage is queued again whenever its links change, which leaves its older items out of date.
+    if nodes[place].is_bypassed or nodes[place].pairs() != pairs { continue }
 
-    var bypassed = List<Term<T>>(), lower = List<Term<T>>(), targets = List<Size>()
-    while pending.pop() is some((target, rate)) {
-      // A way back to this stage is dropped, since taking it changes nothing.
-      if target < place {
-        higher = rows[target]
-        escape = escape.plus(rate.times(higher.escape))
-        for i, next in lower_places[target] { pending.add(next, rate.times(higher.lower[i].value)) }
-        bypassed.push(Term { stage: higher.stage, value: rate })
-      } else if target > place {
-        lower.push(Term { stage: members[target], value: rate })
-        targets.push(target)
-      }
-    }
-
-    rate = escape.plus(total(lower.map(term => term.value)))
-    for edit term in lower { term.value = term.value.over(rate) }
-    rows.push(Row { stage, rate, escape: escape.over(rate), lower, bypassed, exits })
-    lower_places.push(targets)
+    neighbors = nodes[place].sources.keys() + nodes[place].targets.keys()
+    rows.push(bypass(edit nodes, place))
+    for other in neighbors { queue.push((nodes[other].pairs(), other), (a, b) => a < b) }
   }
 
   rows
 }
 
-// Rates that are added up by their place in a group, and then taken out from the first place on.
-type Pending<T: Arithmetic> { sums: List<T?>, places: Heap<Size> }
-
-fn Pending.new(size: Size) -> Pending<T> {
-  Pending { sums: List<T?>.filled(size, none), places: Heap() }
+// A stage's links to the others of its group that haven't been bypassed, by their places in it. A
+// way back to the stage itself is dropped, since taking it changes nothing.
+data Node<T: Arithmetic> {
+  stage: Size,
+  escape: T,                      // The rate at which it leaves the group for good.
+  targets: Map<Size, T> = Map(),  // The rate at which it goes to each of the others.
+  sources: Set<Size> = Set(),
+  exits: List<Term<T>> = [],
+  is_bypassed: Bool = false,
 }
 
-inline fn Pending.add(edit self, place: Size, take rate: T) {
-  if edit @sums[place] is some(sum) {
+fn Node.pairs(self) -> Int { @sources.size * @targets.size }
+
+fn nodes_of<T: Arithmetic>(rates: Rates<T>, members: [Int]) -> List<Node<T>> {
+  places = Map.of_pairs(List.filled_by(members.size, place => (members[place], place)))
+  var nodes = members.map(stage => Node<T> { stage, escape: T.whole(0) })
+  for place, stage in members {
+    for move in rates.moves[stage] {
+      if places.get(move.stage) is some(target) {
+        link(edit nodes, place, target, move.value)
+      } else {
+        nodes[place].escape = nodes[place].escape.plus(move.value)
+        if move.stage != rates.moves.size { nodes[place].exits.push(move) }
+      }
+    }
+  }
+
+  nodes
+}
+
+inline fn link<T: Arithmetic>(edit nodes: [Node<T>], from: Size, to: Size, take rate: T) {
+  if from == to { return }
+  if edit nodes[from].targets.get(to) is some(sum) {
     sum = sum.plus(rate)
   } else {
-    @sums[place] = rate
-    @places.push(place, (a, b) => a < b)
+    nodes[from].targets[to] = rate
+    nodes[to].sources.add(from)
   }
 }
 
-fn Pending.pop(edit self) -> (Size, T)? {
-  place = try @places.pop((a, b) => a < b)
-  (place, @sums[place].take() else panic("each place in the heap has a sum"))
+// Takes a stage out, and sends whatever came to it straight on to where it would have gone next.
+fn bypass<T: Arithmetic>(edit nodes: [Node<T>], place: Size) -> Row<T> {
+  stage = nodes[place].stage
+  node = replace(edit nodes[place], Node<T> { stage, escape: T.whole(0), is_bypassed: true })
+  rate = node.escape.plus(total(node.targets.values()))
+  escape = node.escape.over(rate)
+  chances = node.targets.map((target, share) => (target, share.over(rate)))
+  for (target, _) in chances { nodes[target].sources.swap_remove(place) }
+
+  var inflows = List<Term<T>>()
+  for source in node.sources {
+    inflow = nodes[source].targets.swap_remove(place) else panic("a source has it as a target")
+    nodes[source].escape = nodes[source].escape.plus(inflow.times(escape))
+    for (target, chance) in chances { link(edit nodes, source, target, inflow.times(chance)) }
+    inflows.push(Term { stage: nodes[source].stage, value: inflow })
+  }
+
+  onward = chances.map(((target, chance)) => Term { stage: nodes[target].stage, value: chance })
+  Row { stage, rate, onward, inflows, exits: node.exits }
 }

@@ -18,7 +18,7 @@ fn terms_for(size: Size, links: [(Int, Int)], edit rng: random.Rng) -> Int {
   }
 
   solver = Solver<Wide>.new(Rates { start: List.filled(size, one), moves })
-  solver.groups.sum(group => group.sum(row => row.lower.size + row.bypassed.size))
+  solver.groups.sum(group => group.sum(row => row.onward.size + row.inflows.size))
 }
 
 test "stages that call others and are returned to need no more terms than links" (seed: u64) {
@@ -48,5 +48,7 @@ test "a short loop beside a long one needs few terms" (seed: u64) {
     links.extend([(stage, (i + 1) % short * long + j), (stage, i * long + (j + 1) % long)])
   }
 
-  expect terms_for(short * long, links, edit rng) <= short * links.size
+  // It takes two cuts of `short` stages to part the long loop, and a stage may be linked both ways
+  // to all of those.
+  expect terms_for(short * long, links, edit rng) <= 4 * short * (short * long)
 }
