@@ -1,5 +1,5 @@
 // Waits whose stages have very different rates.
-import waiting { BeyondFloats, Fraction, erlang, exponential, parallel, retry, sequence }
+import waiting { BeyondFloats, Fraction, erlang, exponential, parallel, race, retry, sequence }
 
 import ./model { Drawn, agree, float, power_of_ten }
 
@@ -39,4 +39,13 @@ test "rates too far apart for floats are refused" {
   wait = sequence([exponential(power_of_ten(each(100, 300))), exponential(power_of_ten(-100))])
   expect wait.chance_by(1e100) fails BeyondFloats {}
   expect wait.percentile(50.0) fails BeyondFloats {}
+}
+
+test "a way out that's 305 powers of ten slower than the fastest stage still counts" {
+  slow = parallel([exponential(power_of_ten(5)), exponential(power_of_ten(-300))])
+  expect agree(slow.chance_by(1e74), 1e-226, 11)
+
+  // This one's chance is only 5e-241.
+  slower = erlang(2, power_of_ten(-194))
+  expect agree(race([slower, slow]).chance_by(1e74), 1e-226, 11)
 }
