@@ -1,6 +1,8 @@
 // Rates across the whole range of floats and beyond it. An answer has to be right, and may only be
 // refused where the README says so.
-import waiting { BeyondFloats, Fraction, Wait, exponential, float_win_chances, parallel }
+import waiting {
+  BeyondFloats, Fraction, Wait, erlang, exponential, float_win_chances, parallel, retry,
+}
 
 import ./model { agree, float, power_of_ten }
 
@@ -30,7 +32,7 @@ fn Pair.chances(self, time: F64) -> (F64, F64) {
 }
 
 fn is_right(chance: F64, expected: F64) -> Bool {
-  0.0 <= chance <= 1.0 and (agree(chance, expected, 11) or chance < 1e-200 and expected < 1e-200)
+  0.0 <= chance <= 1.0 and (agree(chance, expected, 11) or chance < 1e-280 and expected < 1e-280)
 }
 
 fn fits_in_float(number: Fraction) -> Bool {
@@ -50,6 +52,25 @@ test "a deadline's chances are right or refused" {
       expected = pair.chances(time)
       expect is_right(found.0, expected.0) and is_right(found.1, expected.1)
     }
+  }
+}
+
+type Stages = Int where 1 <= it <= 4
+type TimePower = Int where 20 <= it <= 78
+type ChancePower = Int where -280 <= it <= -20
+
+// Each attempt takes 1 on average, so the chances of success add up in step with the time.
+test "chances that are each too small for a float add up over a long time" (
+  stages: Stages,
+  time: TimePower,
+  chance: ChancePower,
+) {
+  wait = retry(erlang(stages, Fraction(stages)), Fraction(1).sub(power_of_ten(chance - time)))
+  if stages == 1 and chance - time < -307 {
+    // This is just one stage, whose rate no float can hold.
+    expect wait.chance_by(1.0) fails BeyondFloats {}
+  } else {
+    expect agree(wait.chance_by(float(power_of_ten(time))), float(power_of_ten(chance)), 11)
   }
 }
 
