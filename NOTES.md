@@ -5,7 +5,6 @@
 - **What is a "spread"?** It's taken to be the standard deviation. A variance can be given instead.
 - **Is a trap that can't be entered a reason to refuse a network?** It's taken not to be, since that network always finishes. Stages that can't be entered are dropped.
 - **Can a wait take no time at all?** It's taken that it can't. So a network's start chances have to add up to 1, an empty combination is refused, and a race is never tied.
-- **Is 0 a wrong answer for a chance below 1e-200?** It's taken not to be, as the README only promises digits down to there. With rates of 1e5 and 1e-300 in parallel, the chance by 1e74 is 1e-226 and comes out as 0. Refusing such answers would also refuse early deadlines whose chance really is too small for a float.
 
 ## Rules that must always hold
 1. The mean of a sequence is exactly the sum of its means. No exact answer is ever rounded.
@@ -24,4 +23,4 @@
 - A spread of 0 is refused, since no number of stages gives a fixed time.
 - A deadline of 0 or less is never met, an infinite one always is, and NaN is refused.
 - A percentile is given out of 100. The 0th is 0, the 100th is refused as invalid, and one between 0 and 1e-200 is refused as beyond floats.
-- A chance that's too small for a float, or below about 1e-300 for a deadline, comes out as 0. If rates are very far apart, so may a deadline's chance below 1e-200. A moment or a percentile that's too small is refused.
+- A chance that's too small for a float comes out as 0, and a deadline's chance below about 1e-280 may lose its digits or do the same. A moment or a percentile that's too small is refused.

@@ -57,7 +57,7 @@ The lists can have any number of waits, and the pause is optional. Parts are ind
 
 ## Accuracy and cost
 
-Float answers are tested to between 8 and 13 digits, and a tiny chance keeps its digits down to about 1e-200. Where the curve is level to within rounding, a percentile may be anywhere on the level part.
+Float answers are tested to between 8 and 13 digits, and a tiny chance keeps its digits down to about 1e-280. Where the curve is level to within rounding, a percentile may be anywhere on the level part.
 
 Most questions about 10,000 stages take between a few milliseconds and a few seconds. The limit counts stages and not work, and these cost more:
 

@@ -3,13 +3,14 @@
 
 import ./poisson { negligible }
 import ./problem { BeyondFloats }
-import ./ticker { Chances, Ticker, surely_finished }
+import ./ticker { Chances, Ticker, boost, surely_finished }
 
-// Over more ticks than this, the chances that are dropped as negligible could add up to a wrong
-// answer.
+// Over many more ticks than this, the chances that are dropped as negligible could add up to a
+// wrong answer, even though they're boosted.
 const most_ticks = 1e80
 
-// `rungs[k]` has a row for each stage: the state that it leads to in the time of 2^k ticks.
+// `rungs[k]` has a row for each stage: the state that it leads to in the time of 2^k ticks. The
+// chances of each state here add up to `boost`, and not to 1.
 pub type Ladder { rungs: List<List<List<F64>>> }
 
 pub fn Ladder.new() -> Ladder { Ladder { rungs: [] } }
@@ -17,14 +18,14 @@ pub fn Ladder.new() -> Ladder { Ladder { rungs: [] } }
 // Returns the chances at the time when `mean` ticks are expected.
 pub fn Ladder.after_ticks(edit self, ticker: Ticker, mean: F64) -> Chances fails BeyondFloats {
   chances = @climb_for(ticker, min(mean, most_ticks))
-  if mean > most_ticks and chances.waiting > 0.0 { fail BeyondFloats {} }
+  if mean > most_ticks and chances.waiting >= negligible { fail BeyondFloats {} }
   chances
 }
 
 // Takes the fraction of a tick directly, and then a rung for each bit of the whole ticks.
 fn Ladder.climb_for(edit self, ticker: Ticker, mean: F64) -> Chances {
   var left = mean.floor(), level = 0
-  var state = ticker.advance(ticker.start, mean - left)
+  var state = ticker.advance(ticker.start.map(chance => chance * boost), mean - left)
   while left > 0.0 {
     if level == @rungs.size { @add_rung(ticker) }
     if @rungs[level].all(row => Chances.of(row).waiting == 0.0) { return surely_finished }
@@ -43,7 +44,7 @@ fn Ladder.add_rung(edit self, ticker: Ticker) {
     size = ticker.start.size
     List.filled_by(
       size - 1,
-      stage => ticker.advance(List.filled_by(size, i => F64(Int(i == stage))), 1.0),
+      stage => ticker.advance(List.filled_by(size, i => if i == stage { boost } else { 0.0 }), 1.0),
     )
   }
 
@@ -53,7 +54,7 @@ fn Ladder.add_rung(edit self, ticker: Ticker) {
 // Returns the state that this one leads to, over one rung's time.
 simd fn climb(state: [F64], rung: [List<F64>]) -> List<F64> {
   var next = List.filled(state.size, 0.0)
-  next[rung.size] = state[rung.size]
+  next[rung.size] = state[rung.size] * boost
   for stage, row in rung {
     chance = state[stage]
     if chance == 0.0 { continue }
@@ -63,9 +64,9 @@ simd fn climb(state: [F64], rung: [List<F64>]) -> List<F64> {
   }
 
   // Each squaring would double an error in the total, until it drowned the slow stages' rates.
-  sum = next.sum()
+  scale = next.sum() / boost
   for edit chance in next {
-    chance = if chance < negligible { 0.0 } else { chance / sum }
+    chance = if chance < negligible * scale { 0.0 } else { chance / scale }
   }
 
   next

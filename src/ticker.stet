@@ -26,7 +26,12 @@ pub fn Chances.of(state: [F64]) -> Chances {
   Chances.in_proportion(state[state.size - 1], math.sum(state[..state.size - 1]))
 }
 
-data Inflow { from: u32, chance: F64 }
+// A chance that's too small for a float can add up to one that isn't, over many ticks. So where
+// that could happen, chances are stored times this power of two, which is about 2e90.
+const boost_bits = 300
+pub const boost = (1.0).ldexp(boost_bits)
+
+data Inflow { from: u32, boosted_chance: F64 }
 
 pub type Ticker {
   pub readonly rate: F64,  // Ticks in a unit of time.
@@ -47,7 +52,7 @@ pub fn Ticker.new(chain: Chain) -> Ticker {
     for move in row {
       arrivals[move.stage].push(Inflow {
         from: u32(from),
-        chance: move.value.over(fastest).to_float(),
+        boosted_chance: move.value.over(fastest).to_float(shift: boost_bits),
       })
     }
   }
@@ -71,9 +76,11 @@ pub fn Ticker.new(chain: Chain) -> Ticker {
 pub fn Ticker.tick(self, before: [F64], edit after: [F64]) {
   var begin = 0
   for stage, end in @inflow_ends {
+    var arriving = 0.0
+    for inflow in @inflows[begin..end] { arriving += before[inflow.from] * inflow.boosted_chance }
+
     // Multiplying by a stored 1 - leaving would repeat one rounding error at every tick.
-    var chance = before[stage] - before[stage] * @leaving[stage]
-    for inflow in @inflows[begin..end] { chance += before[inflow.from] * inflow.chance }
+    chance = before[stage] - before[stage] * @leaving[stage] + arriving / boost
     after[stage] = if chance < negligible { 0.0 } else { chance }
     begin = end
   }

@@ -7,7 +7,8 @@ import ./poisson
 import ./problem { BeyondFloats, Invalid, checked_float }
 import ./ticker { Chances, Ticker, surely_finished }
 
-// Below this, the chances that were dropped as negligible could move a percentile.
+// This keeps well clear of the chances that are dropped as negligible, which could move a
+// percentile.
 const least_percent = 1e-200
 
 pub type Timeline {

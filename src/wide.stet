@@ -45,8 +45,8 @@ pub Wide is Arithmetic {
   }
 }
 
-// Returns the nearest float, which may be 0 or infinite.
-pub fn Wide.to_float(self) -> F64 { @digits.ldexp(@scale * scale_bits) }
+// Returns the nearest float to this number times 2^shift, which may be 0 or infinite.
+pub fn Wide.to_float(self, shift: Int = 0) -> F64 { @digits.ldexp(@scale * scale_bits + shift) }
 
 inline fn rescaled(digits: F64, scale: Int) -> Wide {
   if lowest <= digits <= highest { return Wide { digits, scale } }
