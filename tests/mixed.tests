@@ -30,12 +30,12 @@ fn expect_true_floats(wait: Wait) {
 
   // The areas above the curve, by the trapezoid rule over the logarithm of the time, give the
   // first two moments.
-  times = List.filled_by(300, i => mean * (F64(i) / 8.0 - 30.0).exp())
+  times = List.filled_by(600, i => mean * (F64(i) / 16.0 - 30.0).exp())
   var area = 0.0, second_area = 0.0
   for i, chance in wait.chances_by(times) {
     expect 0.0 <= chance <= 1.0
-    area += (1.0 - chance) * times[i] / 8.0
-    second_area += 2.0 * (1.0 - chance) * times[i] * times[i] / 8.0
+    area += (1.0 - chance) * times[i] / 16.0
+    second_area += 2.0 * (1.0 - chance) * times[i] * times[i] / 16.0
   }
 
   expect agree(area, mean, 9) and agree(second_area, float(wait.moments(2)[1]), 9)
@@ -58,6 +58,11 @@ test "each kind of wait races fairly, and has float answers that agree with its 
     expect_fair_race(wait)
     expect_true_floats(wait)
   }
+}
+
+test "a narrow step that's retried after a narrow pause has float answers that agree" {
+  narrow = waiting.step(Fraction(3), Fraction(1))
+  expect_true_floats(waiting.retry(narrow, Fraction(1, 4), pause: narrow))
 }
 
 test "somebody wins a race between any two kinds of wait" {
