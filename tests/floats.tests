@@ -36,6 +36,10 @@ test "an answer that no float can hold is refused" {
   expect exponential(power_of_ten(each(-200, 200))).float_variance() fails BeyondFloats {}
 }
 
+test "a variance that fits is given, even if the mean of the square doesn't" {
+  expect agree(waiting.erlang(100, power_of_ten(-153)).float_variance(), 1e308, 11)
+}
+
 test "an answer that's so small that a float would lose some of its digits is refused" {
   expect exponential(power_of_ten(310)).float_mean() fails BeyondFloats {}
 
