@@ -106,6 +106,20 @@ test "a mean and a variance are right, and are refused just if they don't fit" {
   }
 }
 
+test "near either end of the floats, a variance is still refused just if it doesn't fit" {
+  variance = power_of_ten(each(-309, -308, -307, 306, 307, 308, 309)).mul(Fraction(each(1, 3)))
+
+  // The spread is from below the mean to far above it.
+  middle = if variance.compare(Fraction(1)) < 0 { -154 } else { 153 }
+  mean = power_of_ten(middle + each(-170, -1, 0, 1))
+  wait = waiting.step_with_variance(mean, variance)
+  if fits_in_float(variance) {
+    expect agree(wait.float_variance(), float(variance), 10)
+  } else {
+    expect wait.float_variance() fails BeyondFloats {}
+  }
+}
+
 test "the chances of winning are right, however uneven the race is" {
   for pair in pairs() {
     (slow, fast) = (power_of_ten(pair.slow), power_of_ten(pair.fast))
