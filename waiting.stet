@@ -303,8 +303,8 @@ pub fn Wait.float_mean(self) -> F64 fails BeyondFloats { @float_moments(1)[0] }
 
 pub fn Wait.float_variance(self) -> F64 fails BeyondFloats {
   // Few digits cancel here, since a variance is at least mean^2 over the number of stages.
-  moments = @float_moments(2)
-  checked_float(moments[1] - moments[0] * moments[0])
+  moments = solver.moments(Rates<Wide>.of(@chain), 2)
+  checked_float(moments[1].minus(moments[0].times(moments[0])).to_float())
 }
 
 pub fn Wait.float_moments(self, count: Size) -> List<F64> fails BeyondFloats {

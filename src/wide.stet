@@ -45,6 +45,12 @@ pub Wide is Arithmetic {
   }
 }
 
+// Returns 0 if the other number is as large. This isn't part of Arithmetic, since digits can
+// cancel.
+pub fn Wide.minus(self, other: Wide) -> Wide {
+  rescaled(max(@digits - other.to_float(shift: -@scale * scale_bits), 0.0), @scale)
+}
+
 // Returns the nearest float to this number times 2^shift, which may be 0 or infinite.
 pub fn Wide.to_float(self, shift: Int = 0) -> F64 { @digits.ldexp(@scale * scale_bits + shift) }
 

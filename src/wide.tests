@@ -22,6 +22,7 @@ test "arithmetic agrees with fractions, far beyond a float's range" (
   (wide_x, wide_y) = (Wide.from_fraction(x), Wide.from_fraction(y))
   expect is_close(wide_x.plus(wide_y), x.add(y))
   expect is_close(wide_x.times(wide_y), x.mul(y))
+  expect is_close(wide_x.plus(wide_x).plus(wide_y).minus(wide_x), x.add(y))
   if b != 0 { expect is_close(wide_x.over(wide_y), x.div(y)) }
 
   // Below this, floats have fewer digits, and rounding twice can change the last.
