@@ -29,13 +29,13 @@ fn expect_true_floats(wait: Wait) {
   expect agree(wait.float_variance(), float(wait.variance()), 12)
 
   // The areas above the curve, by the trapezoid rule over the logarithm of the time, give the
-  // first two moments.
-  times = List.filled_by(600, i => mean * (F64(i) / 16.0 - 30.0).exp())
+  // first two moments. The grid has to follow the ripples of a loop through 24 stages.
+  times = List.filled_by(1200, i => mean * (F64(i) / 32.0 - 30.0).exp())
   var area = 0.0, second_area = 0.0
   for i, chance in wait.chances_by(times) {
     expect 0.0 <= chance <= 1.0
-    area += (1.0 - chance) * times[i] / 16.0
-    second_area += 2.0 * (1.0 - chance) * times[i] * times[i] / 16.0
+    area += (1.0 - chance) * times[i] / 32.0
+    second_area += 2.0 * (1.0 - chance) * times[i] * times[i] / 32.0
   }
 
   expect agree(area, mean, 9) and agree(second_area, float(wait.moments(2)[1]), 9)
@@ -63,6 +63,10 @@ test "each kind of wait races fairly, and has float answers that agree with its 
 test "a narrow step that's retried after a narrow pause has float answers that agree" {
   narrow = waiting.step(Fraction(3), Fraction(1))
   expect_true_floats(waiting.retry(narrow, Fraction(1, 4), pause: narrow))
+
+  // This is the longest loop that a recipe can make.
+  row = waiting.erlang(12, Fraction(1))
+  expect_true_floats(waiting.retry(row, Fraction(3, 4), pause: row))
 }
 
 test "somebody wins a race between any two kinds of wait" {
