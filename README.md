@@ -53,18 +53,22 @@ The lists can have any number of waits, and the pause is optional. Parts are ind
 | `Trapped { stage }` | The wait might never finish. |
 | `TooManyStages { needed, limit }` | It would have more than 10,000 stages. Pass `stage_limit` for another limit. |
 | `Invalid` | An argument means nothing, such as a negative rate or an unknown stage. |
-| `BeyondFloats` | A float can't hold the answer or the fastest rate, or the rates are some 80 powers of ten apart. |
+| `BeyondFloats` | A float can't hold the answer or the fastest rate, or a deadline or a percentile is some 1e80 times as long as the fastest stage, and the wait may not be over by then. |
 
 ## Accuracy and cost
 
-Float answers are tested to between 8 and 13 digits, and a tiny chance keeps its digits down to about 1e-280. Where the curve is level to within rounding, a percentile may be anywhere on the level part.
+Float answers are tested to between 8 and 13 digits, and a tiny chance keeps its digits down to about 1e-280. A variance has the fewest: 8 at 10,000 stages, and only 4 if you raise the limit to a million.
+
+Where the curve is level to within rounding, a percentile may be anywhere on the level part. That happens when you ask for the 95th, say, and exactly 5% of waits take a far longer route.
 
 Most questions about 10,000 stages take between a few milliseconds and a few seconds. The limit counts stages and not work, and these cost more:
 
-- **Exact answers for loops that run side by side.** The variance of two retried steps in parallel takes 6 s at 650 stages and 80 s at 2,500. In floats it takes 0.1 s at 9,500.
-- **Many loops side by side,** even in floats. The mean of a race of eleven retried steps (2,048 stages) takes 5 s, and that grows with the cube of the stages.
-- **Deadlines and percentiles when rates are far apart.** The work is the lesser of stages × fastest rate × deadline and the cube of the stages. With rates a billion apart, 300 stages take 0.5 s, and 1,000 take 9 s and 300 MB. Ten thousand would take hours and many gigabytes, so leave out a step that's too short to matter.
-- **A network with thousands of start stages,** after one with thousands of ways to finish, since each pair of those is linked.
+- **Exact answers with thousands of digits.** The variance of two retried steps in parallel takes 1 s at 650 stages and 45 s at 2,500. In floats it takes 0.1 s at 9,500. The mean of up to 2,000 attempts takes 4 s if the failure chance has 15 digits.
+- **Many loops side by side,** even in floats. The mean of a race of eleven retried steps (2,048 stages) takes 10 s, and that grows with the cube of the stages.
+- **Deadlines and percentiles that are long beside the fastest stage.** The work is the lesser of stages × fastest rate × deadline and the cube of the stages.
+  - With rates a billion apart, 300 stages take 0.5 s, 1,000 take 9 s and 300 MB, and 2,000 take a minute and 1.3 GB. Ten thousand would take hours and over 30 GB, so leave out a step that's too short to matter.
+  - A loop is followed until the deadline, or until its chance of still running is below 1e-300. For a retried step of 10,000 stages, a deadline of five means takes 6 s, and a very distant one takes 10 minutes.
+- **A network with many start stages,** after one with many ways to finish, since each pair of those is linked. A `retry` of a network that has both is solved in the cube of their number: with 500, the mean takes 0.5 s in floats and 15 s exactly.
 
 ## What's proved
 
@@ -82,6 +86,7 @@ Most questions about 10,000 stages take between a few milliseconds and a few sec
 **The stage limit.**
 
 - No call returns a wait with more stages than its limit.
+- No wait has more ways to begin than it has stages. For a network that you describe, that's checked on every call.
 - A step, a row of stages, a sequence, a race, a parallel wait or a retry has the number of stages in the table. If its other arguments are valid, it's refused just when that's over the limit, and a call that's refused hasn't begun to build.
 - `win_chances` and `float_win_chances` are refused just when their race would be, and before it's built.
 - A network is refused for its size just when it describes more stages than the limit, and before it's built.
@@ -97,5 +102,6 @@ These cover the calls that return or are refused. The package isn't proved free 
 - The moments of races, parallel waits and retries, and that the chances of winning add up to 1, against formulas and identities.
 - Deadlines, percentiles and all other float answers, against formulas and the exact answers, with rates from 1e-330 to 1e330.
 - That each call's limit is 10,000 by default, and the sizes that a refusal reports.
+- That hubs, trees and a short loop beside a long one are solved without linking every stage to every other.
 - That fractions are in lowest terms.
 - What the example above and the demo print, which scripts in test/ check.
