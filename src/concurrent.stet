@@ -127,7 +127,6 @@ fn start_together(left: Chain, right: Chain, width: Size) -> List<Entry> {
 
   var entries = List<Entry>()
   for done, first in left.start {
-    invariant entries.size == done * right.start.size
     invariant total_weight(ways_in(entries)) == total_weight(ways_in(left.start)[..done])
 
     pairs = pair_with(first, right, width)

@@ -104,7 +104,6 @@ pub proof fn identities(x: Ratio) {
   prove x == ratio(x.top, x.bottom)
 
   school_rules(x.top, x.bottom, 0, 1)
-  school_rules(0, 1, x.top, x.bottom)
   school_rules(x.top, x.bottom, 1, 1)
   equal_ratios(0, x.bottom, 0, 1)
 }
@@ -181,6 +180,4 @@ pub proof fn signs(x: Ratio, y: Ratio) {
   claim x.minus(y).top.sign() == x.compare(y)
   claim x.times(y).top.sign() == x.top.sign() * y.top.sign()
   claim if x.top >= 0 and y.top >= 0 { x.plus(y).top.sign() == (x.top + y.top).sign() }
-
-  unfold x.minus(y)
 }

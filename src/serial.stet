@@ -29,7 +29,7 @@ pub fn sequence(parts: [read Chain]) -> Chain {
 
     after = layout.stages.size + part.size()
     exits = if index + 1 < parts.size { start_at(parts[index + 1], after) } else { surely(after) }
-    prove ways_in(exits) == entrance(parts, index + 1) by { unfold entrance(parts, index + 1) }
+    prove ways_in(exits) == entrance(parts, index + 1)
     layout.add(part, exits)
   }
 

@@ -60,7 +60,6 @@ proof fn never_above(chain: Chain, gains: [Ratio], a: [Ratio], b: [Ratio]) {
   if stage < finish {
     moves = ways_out(chain.stages[stage])
     prove leads_on(chain.stages[stage], stage, finish)
-    prove every way in moves { 0 <= way.to <= finish and way.weight.top > 0 }
     prove any way in moves { way.to > stage }
     undoes(a[stage], b[stage])
     commutes(gap, b[stage])

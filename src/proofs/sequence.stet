@@ -157,7 +157,6 @@ proof fn later_parts_balance(
     identities(whole(1))
   } else {
     (part, later) = (parts[index], sum(means[index + 1..]))
-    prove own[index].size == part.size()
     prove times[offset..]
       == own[index].map(time => time.plus(later)) + times_from(own, means, index + 1)
     later_parts_balance(chain, parts, means, own, times, index + 1)
