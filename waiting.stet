@@ -8,6 +8,7 @@ import ./src/arithmetic { Arithmetic, total }
 import ./src/chain { Chain }
 import ./src/concurrent { product }
 import ./src/equations { has_mean, has_variance }
+import ./src/fallible { Fallible }
 import ./src/fit { fewest_stages, fit }
 import ./src/fraction
 import ./src/named
@@ -22,6 +23,7 @@ import ./src/wide { Wide }
 pub type Fraction = fraction.Fraction
 pub type Branch = named.Branch
 pub type Stage = named.Stage
+pub type Outcome = fallible.Outcome
 pub type BeyondFloats = problem.BeyondFloats
 pub type Invalid = problem.Invalid
 pub type TooManyStages = problem.TooManyStages
@@ -339,4 +341,51 @@ pub fn Wait.percentile(self, percent: F64) -> F64 fails Invalid | BeyondFloats {
 pub fn Wait.percentiles(self, percents: [F64]) -> List<F64> fails Invalid | BeyondFloats {
   var timeline = Timeline(@chain)
   percents.map(percent => timeline.percentile(percent))
+}
+
+// Something that takes a random time, and then ends in success or in failure.
+pub type Task {
+  fallible: Fallible,
+  first_stage: Text,  // A stage that it can begin in, whichever way it goes on to end.
+}
+
+// Returns a task that lasts as long as the wait, and fails with a chance that doesn't depend on how
+// long that was.
+pub fn task(wait: Wait, failure_chance: Fraction) -> Task fails Invalid {
+  claim succeeds == (0 <= failure_chance.numerator.value() <= failure_chance.denominator.value())
+  claim if succeeds { result.stage_count() == wait.stage_count() }
+  claim if succeeds { identical(result.duration(), wait) }
+
+  check_chance(failure_chance)
+  Task { fallible: fallible.with_chance(wait.chain, failure_chance), first_stage: wait.first_stage }
+}
+
+pub fn Task.stage_count(self) -> Size { @fallible.size() }
+
+// Returns the wait for the task to end, whichever way it does.
+pub fn Task.duration(self) -> Wait {
+  claim result.stage_count() == @stage_count()
+
+  Wait { chain: @fallible.chain, first_stage: @first_stage }
+}
+
+// Returns the chance of ending in `:success`, or in `:failure`.
+pub fn Task.chance(self, outcome: Outcome) -> Fraction {
+  chances = @fallible.exact_chances()
+  match outcome {
+    :success => chances.success
+    :failure => chances.failure
+  }
+}
+
+// The same as `chance`, in floats. A tiny one keeps its digits.
+pub fn Task.float_chance(self, outcome: Outcome) -> F64 {
+  @fallible.chance<Wide>(outcome).to_float()
+}
+
+// Every task succeeds or fails.
+pub proof fn Task.has_an_outcome(self) {
+  claim if @chance(:success) returns success {
+    if @chance(:failure) returns failure { failure.value().plus(success.value()) == ratio.whole(1) }
+  }
 }

@@ -1,5 +1,6 @@
 // The network of numbered stages that every wait is made of.
 
+import ./arithmetic { total }
 import ./fraction { Fraction }
 import ./ratio { whole }
 import ./ways { Way, total_of_one, total_weight }
@@ -55,6 +56,11 @@ pub fn Chain.new(take start: List<Entry>, take stages: List<List<Move>>) -> Chai
 
 // The number of stages, which is also the number that stands for the finish.
 pub fn Chain.size(self) -> Size { @stages.size }
+
+// The rate at which a stage goes straight to the finish, which may be 0.
+pub fn Chain.finish_rate(self, stage: Size) -> Fraction {
+  total(@stages[stage].filter(move => move.to == @size()).map(move => move.rate))
+}
 
 // Returns stages that follow one another, and all end at the same rate.
 pub fn erlang(count: Size, rate: Fraction) -> Chain {

@@ -1,0 +1,75 @@
+// What every task is made of: the chain for its duration, and how each way out of that chain is
+// shared between success and failure.
+
+import ./arithmetic { Arithmetic, total }
+import ./chain { Chain }
+import ./fraction { Fraction }
+import ./rates { Rates }
+import ./ratio { undoes, whole }
+import ./solver { Solver }
+
+pub type Outcome = success | failure
+
+// `failures[stage]` is the chance that a run has failed, given that it ends from that stage. It
+// means nothing for a stage that has no move to the finish.
+pub type Fallible { pub readonly chain: Chain, pub readonly failures: List<Fraction> }
+  claim @failures.size == @chain.size() and every chance in @failures { is_chance(chance) }
+
+pub spec fn is_chance(number: Fraction) -> Bool {
+  0 <= number.numerator.value() <= number.denominator.value()
+}
+
+pub fn Fallible.new(take chain: Chain, take failures: List<Fraction>) -> Fallible {
+  proved require failures.size == chain.size() and every chance in failures { is_chance(chance) }
+
+  Fallible { chain, failures }
+}
+
+// Returns a task whose outcome doesn't depend on the time that it takes.
+pub fn with_chance(take chain: Chain, failure: Fraction) -> Fallible {
+  proved require is_chance(failure)
+
+  failures = List.filled(chain.size(), failure)
+  Fallible(chain, failures)
+}
+
+pub fn Fallible.size(self) -> Size { @chain.size() }
+
+// The chance that a run has this outcome, given that it ends from this stage.
+pub fn Fallible.share(self, outcome: Outcome, stage: Size) -> Fraction {
+  match outcome {
+    :success => Fraction(1).sub(@failures[stage])
+    :failure => @failures[stage]
+  }
+}
+
+// The rate at which each stage ends the task with this outcome.
+pub fn Fallible.ending_rates(self, outcome: Outcome) -> List<Fraction> {
+  List.filled_by(@size(), stage => @chain.finish_rate(stage).mul(@share(outcome, stage)))
+}
+
+// Returns the chance of an outcome. That's the time spent in each stage, times the rate at which
+// the stage ends that way. Nothing is subtracted in T, so a tiny chance keeps its digits.
+pub fn Fallible.chance<T: Arithmetic>(self, outcome: Outcome) -> T {
+  rates = Rates<T>.of(@chain)
+  times = Solver<T>.new(rates).time_in_stages(rates.start)
+
+  var wanted = T.whole(0), either = T.whole(0)
+  for stage, rate in @ending_rates(outcome) {
+    wanted = wanted.plus(times[stage].times(T.from_fraction(rate)))
+    either = either.plus(times[stage].times(T.from_fraction(@chain.finish_rate(stage))))
+  }
+
+  // The total is 1. But rounding could take a near certainty above that, and a share can't be.
+  wanted.over(either)
+}
+
+pub data ExactChances { success: Fraction, failure: Fraction }
+
+pub fn Fallible.exact_chances(self) -> ExactChances {
+  claim result.failure.value().plus(result.success.value()) == whole(1)
+
+  success = @chance<Fraction>(:success)
+  proof undoes(whole(1), success.value())
+  ExactChances { success, failure: Fraction(1).sub(success) }
+}

@@ -1,0 +1,34 @@
+// Tasks that are made from a wait and a failure chance.
+import waiting { Fraction, Invalid, exponential, task }
+
+import ./model { agree, float, power_of_ten }
+import ./recipe { Recipe }
+
+type Fifths = Int where 0 <= it <= 5
+
+test "a task has its wait's stages and times, and the chance that it was given" (
+  recipe: Recipe,
+  fifths: Fifths,
+) {
+  wait = recipe.wait()
+  made = task(wait, Fraction(fifths, 5))
+  expect made.stage_count() == wait.stage_count()
+  expect made.duration().moments(2) == wait.moments(2)
+  expect made.chance(:failure) == Fraction(fifths, 5)
+  expect made.chance(:success) == Fraction(5 - fifths, 5)
+  expect agree(made.float_chance(:failure), F64(fifths) / 5.0, 13)
+  expect agree(made.float_chance(:success), F64(5 - fifths) / 5.0, 13)
+}
+
+test "a tiny chance of either outcome keeps its digits" {
+  tiny = power_of_ten(each(-17, -100, -307))
+  wait = exponential(power_of_ten(each(-400, 0, 400)))
+  expect agree(task(wait, tiny).float_chance(:failure), float(tiny), 13)
+  expect task(wait, tiny).float_chance(:success) == 1.0
+  expect agree(task(wait, Fraction(1).sub(tiny)).float_chance(:success), float(tiny), 13)
+}
+
+test "a failure chance has to be from 0 to 1" {
+  odd = each(Fraction(-1, 2), Fraction(3, 2))
+  expect task(exponential(Fraction(1)), odd) fails Invalid.not_a_chance(odd)
+}
