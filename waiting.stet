@@ -360,6 +360,24 @@ pub fn task(wait: Wait, failure_chance: Fraction) -> Task fails Invalid {
   Task { fallible: fallible.with_chance(wait.chain, failure_chance), first_stage: wait.first_stage }
 }
 
+// Returns a task that begins together with a timer. If the timer ends first, it fails at that
+// moment, and otherwise it ends as the `work` does. Their numbers of stages multiply.
+pub fn with_timeout(work: Task, timer: Wait, stage_limit: StageLimit = default_stage_limit) -> Task
+    fails TooManyStages {
+  spec needed = work.stage_count() * timer.stage_count()
+
+  claim succeeds == (needed <= stage_limit)
+  claim if succeeds { result.stage_count() == needed }
+  claim if succeeds { result.first_stage == work.first_stage }
+  claim if fails { fallible.with_timeout never called }
+
+  check_size(Integer.from_int(work.stage_count()).mul_int(timer.stage_count()), stage_limit)
+  Task {
+    fallible: fallible.with_timeout(work.fallible, timer.chain),
+    first_stage: work.first_stage,
+  }
+}
+
 pub fn Task.stage_count(self) -> Size { @fallible.size() }
 
 // Returns the wait for the task to end, whichever way it does.

@@ -65,7 +65,7 @@ pub fn win_chances<T: Arithmetic>(entrants: [read Chain], whole: Chain) -> List<
   chances
 }
 
-fn first_of(left: Chain, right: Chain) -> Chain {
+pub fn first_of(left: Chain, right: Chain) -> Chain {
   claim result.size() == left.size() * right.size()
 
   width = right.size()

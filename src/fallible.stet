@@ -3,6 +3,7 @@
 
 import ./arithmetic { Arithmetic, total }
 import ./chain { Chain }
+import ./concurrent
 import ./fraction { Fraction }
 import ./rates { Rates }
 import ./ratio { undoes, whole }
@@ -31,6 +32,36 @@ pub fn with_chance(take chain: Chain, failure: Fraction) -> Fallible {
 
   failures = List.filled(chain.size(), failure)
   Fallible(chain, failures)
+}
+
+// Returns a task that fails at once if the timer ends first. It lasts as long as their race.
+pub fn with_timeout(task: Fallible, timer: Chain) -> Fallible {
+  claim result.size() == task.size() * timer.size()
+
+  successes = task.ending_rates(:success)
+  failures = task.ending_rates(:failure)
+  timeouts = List.filled_by(timer.size(), stage => timer.finish_rate(stage))
+  race = concurrent.first_of(task.chain, timer)
+  shares = List.filled_by(race.size(), stage => {
+    (i, j) = (stage / timer.size(), stage % timer.size())
+    share_of(failures[i].add(timeouts[j]), successes[i])
+  })
+
+  Fallible(race, shares)
+}
+
+// The chance that the first of two rates is the one that's taken, or 0 if neither ever is.
+fn share_of(rate: Fraction, other: Fraction) -> Fraction {
+  require not rate.is_negative(), not other.is_negative()
+
+  claim is_chance(result)
+
+  if rate.is_zero() { return Fraction(0) }
+
+  sum = rate.add(other)
+  prove rate.numerator.value() * sum.denominator.value()
+    <= sum.numerator.value() * rate.denominator.value()
+  rate.div(sum)
 }
 
 pub fn Fallible.size(self) -> Size { @chain.size() }

@@ -1,0 +1,92 @@
+// A slow and plain version of tasks, written from their description. It shares only its fractions
+// with the package.
+import waiting { Fraction, Outcome }
+
+// `rates[i][j]` is the rate from stage i to stage j. Two more columns are for success and failure.
+pub data Plain { start: List<Fraction>, rates: List<List<Fraction>> }
+
+pub fn Plain.size(self) -> Size { @start.size }
+
+fn Plain.column(self, outcome: Outcome) -> Size { @size() + Int(outcome is :failure) }
+
+fn blank(size: Size) -> Plain {
+  Plain {
+    start: List.filled(size, Fraction(0)),
+    rates: List.filled(size, List.filled(size + 2, Fraction(0))),
+  }
+}
+
+fn Plain.add(edit self, from: Size, to: Size, rate: Fraction) {
+  @rates[from][to] = @rates[from][to].add(rate)
+}
+
+// A wait is a task that never fails, and this gives one a failure chance.
+pub fn Plain.failing(self, chance: Fraction) -> Plain {
+  var made = self
+  for edit row in made.rates {
+    row[@size() + 1] = row[@size()].mul(chance)
+    row[@size()] = row[@size()].mul(Fraction(1).sub(chance))
+  }
+
+  made
+}
+
+pub fn Plain.with_timeout(self, timer: Plain) -> Plain {
+  var made = blank(@size() * timer.size())
+  for j in 0..timer.size() {
+    for i in 0..@size() {
+      here = j * @size() + i
+      made.start[here] = @start[i].mul(timer.start[j])
+      for to in 0..@size() { made.add(here, j * @size() + to, @rates[i][to]) }
+      for to in 0..timer.size() { made.add(here, to * @size() + i, timer.rates[j][to]) }
+      for outcome in Outcome.all {
+        made.add(here, made.column(outcome), @rates[i][@column(outcome)])
+      }
+
+      made.add(here, made.column(:failure), timer.rates[j][timer.size()])
+    }
+  }
+
+  made
+}
+
+// Returns the means of the time to the powers 0, 1 and 2, where a run with the other outcome counts
+// as 0. So the first is the chance of this outcome.
+pub fn Plain.partial_moments(self, outcome: Outcome) -> List<Fraction> {
+  var gains = @rates.map(row => row[@column(outcome)]), found = List<Fraction>()
+  for order in 1..=3 {
+    values = @solve(gains)
+    found.push(sum(List.filled_by(@size(), i => @start[i].mul(values[i]))))
+    gains = values.map(value => value.mul(Fraction(order)))
+  }
+
+  found
+}
+
+// Solves speed * x = gain + rates * x, by Gauss-Jordan elimination.
+fn Plain.solve(self, gains: [Fraction]) -> List<Fraction> {
+  size = @size()
+  var rows = @rates.map(row => row[..size].map(rate => Fraction(0).sub(rate)))
+  for i, gain in gains {
+    rows[i][i] = rows[i][i].add(sum(@rates[i]))
+    rows[i].push(gain)
+  }
+
+  for pivot in 0..size {
+    scaled = rows[pivot].map(item => item.div(rows[pivot][pivot]))
+    for edit row in rows {
+      if row[pivot].is_zero() { continue }
+      row = List.filled_by(size + 1, j => row[j].sub(row[pivot].mul(scaled[j])))
+    }
+
+    rows[pivot] = scaled
+  }
+
+  rows.map(row => row[size])
+}
+
+fn sum(numbers: [Fraction]) -> Fraction {
+  var total = Fraction(0)
+  for number in numbers { total = total.add(number) }
+  total
+}

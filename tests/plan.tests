@@ -1,0 +1,106 @@
+// Tasks of every kind, for tests to draw. Each is built twice: by the package, and plainly.
+import waiting { Branch, Fraction, Stage, Task, TooManyStages, Wait }
+
+import ./plain { Plain }
+
+type Speed = Int where 1 <= it <= 3
+type Slot = Int where 0 <= it <= 2
+type Thirds = Int where 0 <= it <= 3
+
+pub type Shape = one_stage | two_stages | looping
+
+pub data Timing { shape: Shape, speed: Speed }
+pub data Leaf { timing: Timing, failure: Thirds }
+
+pub type Way = timeout
+
+// Builds on the task so far. `other` picks a leaf or an earlier result, and `timing` is for a timer
+// or a pause.
+pub data Layer { way: Way, other: Slot, other_is_first: Bool, timing: Timing }
+
+pub data Plan { leaves: [Leaf; 3], layers: List<Layer> } where layers.size <= 5
+
+pub data Twins { task: Task, plain: Plain }
+
+// A layer that would pass this is left out, which keeps the plain version quick.
+const most_stages = 16
+
+pub fn Plan.build(self) -> Twins {
+  var made = @leaves.map(leaf => leaf.build())
+  for layer in @layers {
+    (last, other) = (made[made.size - 1], made[made.size - 1 - layer.other])
+    (a, b) = if layer.other_is_first { (other, last) } else { (last, other) }
+    built = layer.way.of(a, b, layer.timing) catch TooManyStages(_) { continue }
+    made.push(built)
+  }
+
+  made[made.size - 1]
+}
+
+fn Leaf.build(self) -> Twins {
+  failure = Fraction(@failure, 3)
+  Twins { task: waiting.task(@timing.wait(), failure), plain: @timing.plain().failing(failure) }
+}
+
+fn Way.of(self, a: Twins, _b: Twins, timing: Timing) -> Twins {
+  match self {
+    :timeout => Twins {
+      task: waiting.with_timeout(a.task, timing.wait(), most_stages),
+      plain: a.plain.with_timeout(timing.plain()),
+    }
+  }
+}
+
+fn Timing.wait(self) -> Wait {
+  match @shape {
+    :one_stage => waiting.exponential(Fraction(@speed))
+    :two_stages => waiting.erlang(2, Fraction(@speed))
+    :looping => waiting.network(
+      [branch("a", 1), branch("b", 2)],
+      [
+        Stage { name: "a", rate: Fraction(3 * @speed), next: [branch("a", 1), branch("b", 1)] },
+        Stage { name: "b", rate: Fraction(3), next: [branch("a", 2)] },
+      ],
+    )
+  }
+}
+
+fn branch(to: Str, thirds: Int) -> Branch { Branch { to, chance: Fraction(thirds, 3) } }
+
+fn Timing.plain(self) -> Plain {
+  match @shape {
+    :one_stage => plain_of([3], [[0, @speed, 0]])
+    :two_stages => plain_of([3, 0], [[0, @speed, 0, 0], [0, 0, @speed, 0]])
+    :looping => plain_of([1, 2], [[@speed, @speed, @speed, 0], [2, 0, 1, 0]])
+  }
+}
+
+fn plain_of(thirds: [Int], rates: [List<Int>]) -> Plain {
+  Plain {
+    start: thirds.map(chance => Fraction(chance, 3)),
+    rates: rates.map(row => row.map(rate => Fraction(rate))),
+  }
+}
+
+// Each way of building on top of each other way, since a random draw may miss some.
+pub fn every_nesting() -> List<Twins> {
+  looping = Timing { shape: :looping, speed: 2 }
+  row = Timing { shape: :two_stages, speed: 1 }
+  leaves = [
+    Leaf { timing: row, failure: 0 },
+    Leaf { timing: row, failure: 2 },
+    Leaf { timing: looping, failure: 1 },
+  ]
+
+  Way.all.flat_map(
+    inner => Way.all.map(
+      outer => Plan {
+        leaves,
+        layers: [
+          Layer { way: inner, other: 1, other_is_first: false, timing: row },
+          Layer { way: outer, other: 2, other_is_first: false, timing: looping },
+        ],
+      }.build()
+    )
+  )
+}
