@@ -378,6 +378,43 @@ pub fn with_timeout(work: Task, timer: Wait, stage_limit: StageLimit = default_s
   }
 }
 
+// Returns a task that runs the parts one by one. It fails as soon as one does, and succeeds if they
+// all do.
+pub fn in_order(parts: [Task], stage_limit: StageLimit = default_stage_limit) -> Task
+    fails Invalid | TooManyStages {
+  spec needed = parts.sum(part => part.stage_count())
+
+  claim succeeds == (parts.size > 0 and needed <= stage_limit)
+  claim if succeeds { result.stage_count() == needed }
+  claim if succeeds { result.first_stage == parts[0].first_stage }
+  claim if fails { fallible.in_turn never called }
+
+  in_turn(parts, :success, stage_limit)
+}
+
+// Returns a task that tries the choices one by one. It succeeds as soon as one does, and fails if
+// they all do.
+pub fn with_fallbacks(choices: [Task], stage_limit: StageLimit = default_stage_limit) -> Task
+    fails Invalid | TooManyStages {
+  spec needed = choices.sum(choice => choice.stage_count())
+
+  claim succeeds == (choices.size > 0 and needed <= stage_limit)
+  claim if succeeds { result.stage_count() == needed }
+  claim if succeeds { result.first_stage == choices[0].first_stage }
+  claim if fails { fallible.in_turn never called }
+
+  in_turn(choices, :failure, stage_limit)
+}
+
+fn in_turn(parts: [Task], goes_on: Outcome, stage_limit: StageLimit) -> Task {
+  [first, ..] = parts else fail Invalid.nothing_to_combine
+  check_size(Integer.from_int(parts.sum(part => part.stage_count())), stage_limit)
+  Task {
+    fallible: fallible.in_turn(parts.map(part => part.fallible), goes_on),
+    first_stage: first.first_stage,
+  }
+}
+
 pub fn Task.stage_count(self) -> Size { @fallible.size() }
 
 // Returns the wait for the task to end, whichever way it does.

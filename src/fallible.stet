@@ -7,6 +7,7 @@ import ./concurrent
 import ./fraction { Fraction }
 import ./rates { Rates }
 import ./ratio { undoes, whole }
+import ./serial
 import ./solver { Solver }
 
 pub type Outcome = success | failure
@@ -62,6 +63,27 @@ fn share_of(rate: Fraction, other: Fraction) -> Fraction {
   prove rate.numerator.value() * sum.denominator.value()
     <= sum.numerator.value() * rate.denominator.value()
   rate.div(sum)
+}
+
+// Runs the parts one by one, for as long as they have the outcome `goes_on`. The whole ends as the
+// last one that runs does.
+pub fn in_turn(parts: [read Fallible], goes_on: Outcome) -> Fallible {
+  require parts.size > 0
+
+  claim result.size() == parts.sum(part => part.size())
+
+  (earlier, last) = (parts[..parts.size - 1], parts[parts.size - 1])
+  onward = earlier.map(part => List.filled_by(part.size(), stage => part.share(goes_on, stage)))
+  chain = serial.stoppable_sequence(parts.map(part => part.chain), onward)
+
+  // An earlier part only ends the whole if it has the other outcome.
+  stopped = match goes_on {
+    :success => Fraction(1)
+    :failure => Fraction(0)
+  }
+
+  failures = List.filled(chain.size() - last.size(), stopped) + last.failures
+  Fallible(chain, failures)
 }
 
 pub fn Fallible.size(self) -> Size { @chain.size() }

@@ -40,6 +40,27 @@ spec fn have_means(parts: [read Chain], means: [Ratio]) -> Bool {
   means.size == parts.size and every i, part in parts { has_mean(part, means[i]) }
 }
 
+// A sequence that may stop after any part. If part i ends from some stage, then `onward[i][stage]`
+// is the chance that the next part follows.
+pub fn stoppable_sequence(parts: [read Chain], onward: [List<Fraction>]) -> Chain {
+  require parts.size == onward.size + 1
+
+  claim result.size() == parts.sum(part => part.size())
+
+  finish = parts.sum(part => part.size())
+  var layout = Layout { stages: [], finish }
+  for index, chances in onward {
+    invariant layout.stages.size == parts[..index].sum(each => each.size())
+    invariant layout.finish == finish
+
+    next = start_at(parts[index + 1], layout.stages.size + parts[index].size())
+    layout.add_stoppable(parts[index], chances, next)
+  }
+
+  layout.add(parts[onward.size], surely(finish))
+  Chain(parts[0].start, take layout.stages)
+}
+
 // Repeats the attempt until one succeeds. The pause is laid out first, so that it leads on to the
 // attempt and only a failure goes back.
 pub fn retry(attempt: Chain, failure: Fraction, pause: read Chain?) -> Chain {
@@ -52,7 +73,7 @@ pub fn retry(attempt: Chain, failure: Fraction, pause: read Chain?) -> Chain {
   if pause is some(part) { layout.add(part, start) }
 
   again = if pause is some(part) { part.start } else { attempt.start }
-  layout.add(attempt, on_failure(failure, again, layout.finish))
+  layout.add(attempt, going_on(failure, again, layout.finish))
   Chain(start, take layout.stages)
 }
 
@@ -70,7 +91,7 @@ pub fn retry_up_to(count: Size, attempt: Chain, failure: Fraction, pause: read C
 
     after = layout.stages.size + attempt.size()
     again = if pause is some(part) { start_at(part, after) } else { start_at(attempt, after) }
-    exits = on_failure(failure, again, finish)
+    exits = going_on(failure, again, finish)
     layout.add(attempt, exits)
     if pause is some(part) { layout.add(part, start_at(attempt, after + part.size())) }
   }
@@ -109,6 +130,46 @@ fn Layout.add(edit self, part: Chain, exits: [Entry]) {
 
     @stages.push(redirect(moves, part.size(), offset, exits))
   }
+}
+
+// Adds a part's stages, each of which has its own chance of going on to `next` where the part would
+// have finished.
+fn Layout.add_stoppable(edit self, part: Chain, onward: [Fraction], next: [Entry]) {
+  proved require next.size > 0
+    and every entry in next { @stages.size + part.size() <= entry.stage <= @finish }
+
+  claim @stages.size == old @stages.size + part.size() and @finish == old @finish
+
+  offset = @stages.size
+  for stage, moves in part.stages {
+    invariant @stages.size == offset + stage and @finish == old @finish
+    invariant every done, row in @stages { leads_on(row, done, @finish) }
+
+    exits = exits_of(moves, part.size(), onward[stage], next, @finish)
+    prove every exit in exits { offset + part.size() <= exit.stage <= @finish }
+    redirected_moves = redirect(moves, part.size(), offset, exits)
+    prove leads_on(moves, stage, part.size())
+    prove leads_on(redirected_moves, offset + stage, @finish)
+    @stages.push(redirected_moves)
+  }
+}
+
+// The exits of one stage. Most stages can't finish their part, and are spared the work of listing
+// every way into the next one.
+fn exits_of(
+  moves: [Move],
+  size: Size,
+  onward: Fraction,
+  next: [Entry],
+  finish: Size,
+) -> List<Entry> {
+  claim every exit in result {
+    exit.stage == finish or any entry in next { entry.stage == exit.stage }
+  }
+
+  claim if next.size > 0 and moves.any(move => move.to == size) { result.size > 0 }
+
+  if moves.any(move => move.to == size) { going_on(onward, next, finish) } else { [] }
 }
 
 // The moves of a stage, once its part of `size` stages has been put at `offset`.
@@ -161,20 +222,20 @@ fn start_at(part: Chain, offset: Size) -> List<Entry> {
   part.start.map(entry => Entry { ..entry, stage: offset + entry.stage })
 }
 
-// The exits of an attempt that goes on to `again` if it fails, and otherwise finishes.
-fn on_failure(failure: Fraction, again: [Entry], finish: Size) -> List<Entry> {
+// The exits of a part that goes on to `next` with this chance, and otherwise finishes.
+fn going_on(chance: Fraction, next: [Entry], finish: Size) -> List<Entry> {
   claim every exit in result {
-    exit.stage == finish or any entry in again { entry.stage == exit.stage }
+    exit.stage == finish or any entry in next { entry.stage == exit.stage }
   }
 
-  claim if again.size > 0 { result.size > 0 }
+  claim if next.size > 0 { result.size > 0 }
 
   var exits = List<Entry>()
-  if failure.is_positive() {
-    exits = again.map(entry => Entry { ..entry, chance: failure.mul(entry.chance) })
+  if chance.is_positive() {
+    exits = next.map(entry => Entry { ..entry, chance: chance.mul(entry.chance) })
   }
 
-  success = Fraction(1).sub(failure)
-  if success.is_positive() { exits.push(Entry { stage: finish, chance: success }) }
+  stopping = Fraction(1).sub(chance)
+  if stopping.is_positive() { exits.push(Entry { stage: finish, chance: stopping }) }
   exits
 }

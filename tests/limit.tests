@@ -1,5 +1,5 @@
 // The stage limit, at each call that has one.
-import waiting { Branch, Fraction, Stage, TooManyStages, Wait }
+import waiting { Branch, Fraction, Stage, Task, TooManyStages, Wait }
 
 type Call =
   | erlang
@@ -13,8 +13,14 @@ type Call =
   | parallel
   | win_chances
   | float_win_chances
+  | with_timeout
+  | in_order
+  | with_fallbacks
 
 fn row(stages: Int) -> Wait { waiting.erlang(stages, Fraction(1), stage_limit: stages) }
+
+// A task that never fails, or that always does. What follows it counts, even if it's never reached.
+fn task(stages: Int, failure: Int) -> Task { waiting.task(row(stages), Fraction(failure)) }
 
 // A spread for which a step of mean 1 takes this many stages.
 fn spread_for(stages: Int) -> Fraction { Fraction(1000, (stages * 1_000_000).isqrt()) }
@@ -38,6 +44,9 @@ fn Call.make(self, stages: Int, limit: Int) {
     :parallel => _ = waiting.parallel([row(stages)], limit)
     :win_chances => _ = waiting.win_chances([row(1), row(stages)], limit)
     :float_win_chances => _ = waiting.float_win_chances([row(1), row(stages)], limit)
+    :with_timeout => _ = waiting.with_timeout(task(1, 0), row(stages), limit)
+    :in_order => _ = waiting.in_order([task(1, 1), task(stages - 1, 0)], limit)
+    :with_fallbacks => _ = waiting.with_fallbacks([task(1, 0), task(stages - 1, 0)], limit)
   }
 }
 
@@ -56,6 +65,9 @@ fn Call.make_by_default(self, stages: Int) {
     :parallel => _ = waiting.parallel([row(stages)])
     :win_chances => _ = waiting.win_chances([row(stages)])
     :float_win_chances => _ = waiting.float_win_chances([row(stages)])
+    :with_timeout => _ = waiting.with_timeout(task(stages, 0), row(1))
+    :in_order => _ = waiting.in_order([task(stages, 0)])
+    :with_fallbacks => _ = waiting.with_fallbacks([task(stages, 0)])
   }
 }
 

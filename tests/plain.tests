@@ -50,6 +50,25 @@ pub fn Plain.with_timeout(self, timer: Plain) -> Plain {
   made
 }
 
+// Runs `next` after the runs that have this outcome.
+pub fn Plain.then(self, outcome: Outcome, next: Plain) -> Plain {
+  var made = blank(@size() + next.size())
+  for i, row in @rates {
+    made.start[i] = @start[i]
+    for to in 0..@size() { made.add(i, to, row[to]) }
+    for to, chance in next.start { made.add(i, @size() + to, row[@column(outcome)].mul(chance)) }
+    for other in Outcome.all {
+      if other != outcome { made.add(i, made.column(other), row[@column(other)]) }
+    }
+  }
+
+  for i, row in next.rates {
+    for to, rate in row { made.add(@size() + i, @size() + to, rate) }
+  }
+
+  made
+}
+
 // Returns the means of the time to the powers 0, 1 and 2, where a run with the other outcome counts
 // as 0. So the first is the chance of this outcome.
 pub fn Plain.partial_moments(self, outcome: Outcome) -> List<Fraction> {

@@ -12,7 +12,7 @@ pub type Shape = one_stage | two_stages | looping
 pub data Timing { shape: Shape, speed: Speed }
 pub data Leaf { timing: Timing, failure: Thirds }
 
-pub type Way = timeout
+pub type Way = timeout | in_order | three_in_order | fallback | two_fallbacks
 
 // Builds on the task so far. `other` picks a leaf or an earlier result, and `timing` is for a timer
 // or a pause.
@@ -42,11 +42,27 @@ fn Leaf.build(self) -> Twins {
   Twins { task: waiting.task(@timing.wait(), failure), plain: @timing.plain().failing(failure) }
 }
 
-fn Way.of(self, a: Twins, _b: Twins, timing: Timing) -> Twins {
+fn Way.of(self, a: Twins, b: Twins, timing: Timing) -> Twins {
   match self {
     :timeout => Twins {
       task: waiting.with_timeout(a.task, timing.wait(), most_stages),
       plain: a.plain.with_timeout(timing.plain()),
+    }
+    :in_order => Twins {
+      task: waiting.in_order([a.task, b.task], most_stages),
+      plain: a.plain.then(:success, b.plain),
+    }
+    :three_in_order => Twins {
+      task: waiting.in_order([a.task, b.task, b.task], most_stages),
+      plain: a.plain.then(:success, b.plain.then(:success, b.plain)),
+    }
+    :fallback => Twins {
+      task: waiting.with_fallbacks([a.task, b.task], most_stages),
+      plain: a.plain.then(:failure, b.plain),
+    }
+    :two_fallbacks => Twins {
+      task: waiting.with_fallbacks([a.task, b.task, b.task], most_stages),
+      plain: a.plain.then(:failure, b.plain.then(:failure, b.plain)),
     }
   }
 }

@@ -1,5 +1,5 @@
-// Tasks that are made from a wait and a failure chance.
-import waiting { Fraction, Invalid, exponential, task }
+// Tasks at their simplest, and what they refuse.
+import waiting { Fraction, Invalid, exponential, in_order, task, with_fallbacks }
 
 import ./model { agree, float, power_of_ten }
 import ./recipe { Recipe }
@@ -31,4 +31,12 @@ test "a tiny chance of either outcome keeps its digits" {
 test "a failure chance has to be from 0 to 1" {
   odd = each(Fraction(-1, 2), Fraction(3, 2))
   expect task(exponential(Fraction(1)), odd) fails Invalid.not_a_chance(odd)
+}
+
+test "a list of one task is that task, and an empty list is refused" {
+  only = task(exponential(Fraction(2)), Fraction(1, 3))
+  made = each(in_order([only]), with_fallbacks([only]))
+  expect made.chance(:failure) == Fraction(1, 3) and made.duration().mean() == Fraction(1, 2)
+  expect in_order([]) fails Invalid.nothing_to_combine
+  expect with_fallbacks([]) fails Invalid.nothing_to_combine
 }
