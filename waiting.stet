@@ -200,12 +200,17 @@ pub fn retry_up_to(
 
   check_positive("the number of attempts", Fraction(attempts))
   check_chance(failure_chance)
-  pauses = Integer.from_int(attempts - 1).mul_int(pause?.stage_count() else 0)
-  check_size(Integer.from_int(attempts).mul_int(attempt.stage_count()).add(pauses), stage_limit)
+  check_size(stages_of_attempts(attempts, attempt.stage_count(), pause), stage_limit)
   Wait {
     chain: serial.retry_up_to(attempts, attempt.chain, failure_chance, pause?.chain),
     first_stage: attempt.first_stage,
   }
+}
+
+// The stages of this many attempts, with a pause between each and the next.
+fn stages_of_attempts(attempts: Int, stages_each: Size, pause: Wait?) -> Integer {
+  pauses = Integer.from_int(attempts - 1).mul_int(pause?.stage_count() else 0)
+  Integer.from_int(attempts).mul_int(stages_each).add(pauses)
 }
 
 // Returns the wait for the first of the entrants to finish. Their numbers of stages multiply.
@@ -412,6 +417,29 @@ fn in_turn(parts: [Task], goes_on: Outcome, stage_limit: StageLimit) -> Task {
   Task {
     fallible: fallible.in_turn(parts.map(part => part.fallible), goes_on),
     first_stage: first.first_stage,
+  }
+}
+
+// Returns a task that makes attempts until one succeeds, with the `pause` between one and the next.
+// Each starts afresh, with its timers. If the last of the `attempts` fails, so does the whole.
+pub fn repeat_up_to(
+  attempts: Int,
+  attempt: Task,
+  pause: Wait? = none,
+  stage_limit: StageLimit = default_stage_limit,
+) -> Task fails Invalid | TooManyStages {
+  spec needed = attempts * attempt.stage_count() + (attempts - 1) * (pause?.stage_count() else 0)
+
+  claim succeeds == (attempts >= 1 and needed <= stage_limit)
+  claim if succeeds { result.stage_count() == needed }
+  claim if succeeds { result.first_stage == attempt.first_stage }
+  claim if fails { fallible.repeat_up_to never called }
+
+  check_positive("the number of attempts", Fraction(attempts))
+  check_size(stages_of_attempts(attempts, attempt.stage_count(), pause), stage_limit)
+  Task {
+    fallible: fallible.repeat_up_to(attempts, attempt.fallible, pause?.chain),
+    first_stage: attempt.first_stage,
   }
 }
 

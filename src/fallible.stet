@@ -86,6 +86,26 @@ pub fn in_turn(parts: [read Fallible], goes_on: Outcome) -> Fallible {
   Fallible(chain, failures)
 }
 
+// Makes attempts until one succeeds or `count` have failed. Each is a fallback for the one before,
+// and a pause between them is a task that always fails.
+pub fn repeat_up_to(count: Size, attempt: Fallible, pause: read Chain?) -> Fallible {
+  require count >= 1
+
+  claim result.size() == count * attempt.size() + (count - 1) * serial.size_of(pause)
+
+  between = if pause is some(part) { some(with_chance(part, Fraction(1))) } else { none }
+  var parts: List<read Fallible> = [attempt]
+  for made in 1..count {
+    invariant parts.sum(part => part.size())
+      == made * attempt.size() + (made - 1) * serial.size_of(pause)
+
+    if between is some(part) { parts.push(part) }
+    parts.push(attempt)
+  }
+
+  in_turn(parts, :failure)
+}
+
 pub fn Fallible.size(self) -> Size { @chain.size() }
 
 // The chance that a run has this outcome, given that it ends from this stage.

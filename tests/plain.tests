@@ -69,6 +69,12 @@ pub fn Plain.then(self, outcome: Outcome, next: Plain) -> Plain {
   made
 }
 
+pub fn Plain.repeat_up_to(self, attempts: Int, pause: Plain?) -> Plain {
+  if attempts == 1 { return self }
+  rest = @repeat_up_to(attempts - 1, pause)
+  @then(:failure, if pause is some(first) { first.then(:success, rest) } else { rest })
+}
+
 // Returns the means of the time to the powers 0, 1 and 2, where a run with the other outcome counts
 // as 0. So the first is the chance of this outcome.
 pub fn Plain.partial_moments(self, outcome: Outcome) -> List<Fraction> {

@@ -12,7 +12,14 @@ pub type Shape = one_stage | two_stages | looping
 pub data Timing { shape: Shape, speed: Speed }
 pub data Leaf { timing: Timing, failure: Thirds }
 
-pub type Way = timeout | in_order | three_in_order | fallback | two_fallbacks
+pub type Way =
+  | timeout
+  | in_order
+  | three_in_order
+  | fallback
+  | two_fallbacks
+  | three_attempts
+  | two_attempts_with_pause
 
 // Builds on the task so far. `other` picks a leaf or an earlier result, and `timing` is for a timer
 // or a pause.
@@ -63,6 +70,14 @@ fn Way.of(self, a: Twins, b: Twins, timing: Timing) -> Twins {
     :two_fallbacks => Twins {
       task: waiting.with_fallbacks([a.task, b.task, b.task], most_stages),
       plain: a.plain.then(:failure, b.plain.then(:failure, b.plain)),
+    }
+    :three_attempts => Twins {
+      task: waiting.repeat_up_to(3, a.task, none, most_stages),
+      plain: a.plain.repeat_up_to(3, none),
+    }
+    :two_attempts_with_pause => Twins {
+      task: waiting.repeat_up_to(2, a.task, timing.wait(), most_stages),
+      plain: a.plain.repeat_up_to(2, timing.plain()),
     }
   }
 }

@@ -1,5 +1,5 @@
 // Tasks at their simplest, and what they refuse.
-import waiting { Fraction, Invalid, exponential, in_order, task, with_fallbacks }
+import waiting { Fraction, Invalid, exponential, in_order, repeat_up_to, task, with_fallbacks }
 
 import ./model { agree, float, power_of_ten }
 import ./recipe { Recipe }
@@ -39,4 +39,14 @@ test "a list of one task is that task, and an empty list is refused" {
   expect made.chance(:failure) == Fraction(1, 3) and made.duration().mean() == Fraction(1, 2)
   expect in_order([]) fails Invalid.nothing_to_combine
   expect with_fallbacks([]) fails Invalid.nothing_to_combine
+}
+
+test "one attempt has no pause, and fewer are refused" {
+  only = task(exponential(Fraction(2)), Fraction(1, 3))
+  made = repeat_up_to(1, only, pause: exponential(Fraction(1)))
+  expect made.stage_count() == 1 and made.chance(:failure) == Fraction(1, 3)
+  expect made.duration().mean() == Fraction(1, 2)
+
+  cap = each(0, -1, Int.min_value())
+  expect repeat_up_to(cap, only) fails Invalid.not_positive("the number of attempts", _)
 }
