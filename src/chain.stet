@@ -38,6 +38,19 @@ pub spec fn ways_out(moves: [Move]) -> [Way] {
   moves.map(move => Way { to: move.to, weight: move.rate.value() })
 }
 
+pub fn total_chance(entries: [Entry]) -> Fraction {
+  claim result.value() == total_weight(ways_in(entries))
+
+  var sum = Fraction(0)
+  for done, entry in entries {
+    invariant sum.value() == total_weight(ways_in(entries)[..done])
+
+    sum = sum.add(entry.chance)
+  }
+
+  sum
+}
+
 pub fn surely(stage: Size) -> List<Entry> {
   claim ways_in(result) == [Way { to: stage, weight: whole(1) }]
   claim is_certain(result) by { total_of_one(Way { to: stage, weight: whole(1) }) }

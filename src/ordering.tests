@@ -1,3 +1,5 @@
+import ./fraction { Fraction }
+
 fn moves_to(targets: [Size]) -> List<Move> { targets.map(to => Move { to, rate: Fraction(1) }) }
 
 test "the last check turns down a trap, a stray move and a stray or repeated start" {
