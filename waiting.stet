@@ -421,7 +421,33 @@ fn in_turn(parts: [Task], goes_on: Outcome, stage_limit: StageLimit) -> Task {
 }
 
 // Returns a task that makes attempts until one succeeds, with the `pause` between one and the next.
-// Each starts afresh, with its timers. If the last of the `attempts` fails, so does the whole.
+// Each starts afresh, with its timers.
+pub fn repeat(
+  attempt: Task,
+  pause: Wait? = none,
+  stage_limit: StageLimit = default_stage_limit,
+) -> Task fails TooManyStages | Trapped {
+  spec needed = attempt.stage_count() + (pause?.stage_count() else 0)
+
+  claim if attempt.fallible.can_end_in(:success) returns can_succeed {
+    succeeds == (can_succeed and needed <= stage_limit)
+      and (fails Trapped { .. }) == not can_succeed
+  }
+
+  claim if succeeds { result.stage_count() == needed <= stage_limit }
+  claim if succeeds { result.first_stage == attempt.first_stage }
+  claim if fails { fallible.repeat never called }
+  claim if fails Trapped { stage } { stage == attempt.first_stage }
+
+  if not attempt.fallible.can_end_in(:success) { fail Trapped { stage: attempt.first_stage } }
+  check_size(Integer.from_int(attempt.stage_count() + (pause?.stage_count() else 0)), stage_limit)
+  Task {
+    fallible: fallible.repeat(attempt.fallible, pause?.chain),
+    first_stage: attempt.first_stage,
+  }
+}
+
+// The same as `repeat`, except that the whole fails as soon as the last of the `attempts` does.
 pub fn repeat_up_to(
   attempts: Int,
   attempt: Task,

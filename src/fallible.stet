@@ -5,6 +5,7 @@ import ./arithmetic { Arithmetic, total }
 import ./chain { Chain }
 import ./concurrent
 import ./fraction { Fraction }
+import ./ordering { entered_stages }
 import ./rates { Rates }
 import ./ratio { undoes, whole }
 import ./serial
@@ -86,6 +87,13 @@ pub fn in_turn(parts: [read Fallible], goes_on: Outcome) -> Fallible {
   Fallible(chain, failures)
 }
 
+// Makes attempts until one succeeds, which has to be possible.
+pub fn repeat(attempt: Fallible, pause: read Chain?) -> Fallible {
+  claim result.size() == attempt.size() + serial.size_of(pause)
+
+  with_chance(serial.repeat(attempt.chain, attempt.failures, pause), Fraction(0))
+}
+
 // Makes attempts until one succeeds or `count` have failed. Each is a fallback for the one before,
 // and a pause between them is a task that always fails.
 pub fn repeat_up_to(count: Size, attempt: Fallible, pause: read Chain?) -> Fallible {
@@ -119,6 +127,16 @@ pub fn Fallible.share(self, outcome: Outcome, stage: Size) -> Fraction {
 // The rate at which each stage ends the task with this outcome.
 pub fn Fallible.ending_rates(self, outcome: Outcome) -> List<Fraction> {
   List.filled_by(@size(), stage => @chain.finish_rate(stage).mul(@share(outcome, stage)))
+}
+
+// Whether the outcome has any chance. This only follows the moves, so it's quick and never rounds.
+pub fn Fallible.can_end_in(self, outcome: Outcome) -> Bool {
+  is_entered = entered_stages(@chain)
+  for stage, rate in @ending_rates(outcome) {
+    if is_entered[stage] and rate.is_positive() { return true }
+  }
+
+  false
 }
 
 // Returns the chance of an outcome. That's the time spent in each stage, times the rate at which

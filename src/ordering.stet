@@ -12,11 +12,7 @@ pub data TrappedAt { stage: Size }
 // small.
 pub fn forward_order(starts: [Int], stages: [List<Move>]) -> List<Int> {
   finish = stages.size
-  var links = Graph.of(stages, (edit edges, moves) => {
-    for move in moves { edges.add(move.to) }
-  })
-
-  links.end_node()
+  links = links_of(stages)
 
   // allow(slow-guard): it looks at each start once, as the search does anyway.
   is_entered = links.reached(starts)
@@ -35,6 +31,24 @@ pub fn forward_order(starts: [Int], stages: [List<Move>]) -> List<Int> {
     .filter(stage => stage != finish and is_entered[stage])
     .sorted_by(stage => groups[stage])
     .reversed()
+}
+
+// Returns whether a run can get to each stage.
+pub fn entered_stages(chain: Chain) -> List<Bool> {
+  // allow(slow-guard): as above.
+  links_of(chain.stages).reached(chain.start.map(entry => entry.stage))
+}
+
+// The finish is the last node.
+fn links_of(stages: [List<Move>]) -> Graph {
+  claim result.node_count == stages.size + 1
+
+  var links = Graph.of(stages, (edit edges, moves) => {
+    for move in moves { edges.add(move.to) }
+  })
+
+  links.end_node()
+  links
 }
 
 // Keeps just the stages in `order`, and numbers them by their places in it.

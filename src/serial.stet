@@ -6,6 +6,7 @@ part proofs/sequence
 import ./chain { Chain, Entry, Move, is_certain, leads_on, surely, ways_in, ways_out }
 import ./equations { are_times, balances, from_start, has_mean }
 import ./fraction { Fraction }
+import ./ordering { forward_order, renumber }
 import ./ratio { Ratio, associates, distributes, identities, regroups, sum, whole }
 import ./ways {
   Way, at, moved, total_ignores_stages, total_of_joined, total_of_moved, total_of_one, total_weight,
@@ -75,6 +76,34 @@ pub fn retry(attempt: Chain, failure: Fraction, pause: read Chain?) -> Chain {
   again = if pause is some(part) { part.start } else { attempt.start }
   layout.add(attempt, going_on(failure, again, layout.finish))
   Chain(start, take layout.stages)
+}
+
+// The same as `retry`, where `failures` has a chance for each stage that the attempt may end from.
+// Some run of the attempt has to be able to succeed.
+pub fn repeat(attempt: Chain, failures: [Fraction], pause: read Chain?) -> Chain {
+  claim result.size() == attempt.size() + size_of(pause)
+
+  (offset, finish) = (size_of(pause), attempt.size() + size_of(pause))
+  start = start_at(attempt, offset)
+  var stages = List<List<Move>>()
+  if pause is some(part) {
+    stages = part.stages.map(moves => redirect(moves, offset, 0, start))
+  }
+
+  again = if pause is some(part) { part.start } else { attempt.start }
+  for stage, moves in attempt.stages {
+    exits = exits_of(moves, attempt.size(), failures[stage], again, finish)
+    stages.push(redirect(moves, attempt.size(), offset, exits))
+  }
+
+  // A stage that can only fail now only leads back, so the stages need new numbers. The search
+  // starts from all of them, since those that are never entered still count.
+  order = forward_order(List.filled_by(finish, stage => stage), stages) catch _ {
+    panic("every stage leads to success or to a new attempt")
+  }
+
+  if order.size != finish { panic("each stage is in the order once") }
+  renumber(start, stages, order)
 }
 
 // Repeats the attempt until one succeeds or `count` have been made.

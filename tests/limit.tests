@@ -16,6 +16,7 @@ type Call =
   | with_timeout
   | in_order
   | with_fallbacks
+  | repeat
   | repeat_up_to
 
 fn row(stages: Int) -> Wait { waiting.erlang(stages, Fraction(1), stage_limit: stages) }
@@ -48,6 +49,7 @@ fn Call.make(self, stages: Int, limit: Int) {
     :with_timeout => _ = waiting.with_timeout(task(1, 0), row(stages), limit)
     :in_order => _ = waiting.in_order([task(1, 1), task(stages - 1, 0)], limit)
     :with_fallbacks => _ = waiting.with_fallbacks([task(1, 0), task(stages - 1, 0)], limit)
+    :repeat => _ = waiting.repeat(task(1, 0), row(stages - 1), limit)
     :repeat_up_to => _ = waiting.repeat_up_to(stages, task(1, 0), none, limit)
   }
 }
@@ -70,6 +72,7 @@ fn Call.make_by_default(self, stages: Int) {
     :with_timeout => _ = waiting.with_timeout(task(stages, 0), row(1))
     :in_order => _ = waiting.in_order([task(stages, 0)])
     :with_fallbacks => _ = waiting.with_fallbacks([task(stages, 0)])
+    :repeat => _ = waiting.repeat(task(stages, 0))
     :repeat_up_to => _ = waiting.repeat_up_to(stages, task(1, 0))
   }
 }

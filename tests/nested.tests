@@ -1,5 +1,5 @@
 // Tasks that are nested in every way, against the plain version.
-import waiting { Outcome }
+import waiting { Fraction, Outcome, Trapped, repeat }
 
 import ./model { agree, float }
 import ./plan { Plan, Twins, every_nesting }
@@ -17,6 +17,15 @@ fn expect_same_answers(twins: Twins) {
 
   (successes, failures) = (plain.partial_moments(:success), plain.partial_moments(:failure))
   expect task.duration().moments(2) == [1, 2].map(k => successes[k].add(failures[k]))
+
+  if successes[0].is_zero() {
+    expect repeat(task) fails Trapped { .. }
+  } else {
+    // By Wald's identity, it takes 1 / chance attempts of the usual length.
+    repeated = repeat(task)
+    expect repeated.chance(:success) == Fraction(1)
+    expect repeated.duration().mean() == task.duration().mean().div(successes[0])
+  }
 }
 
 test "a random task has the answers of its plain version" (plan: Plan) {

@@ -69,6 +69,18 @@ pub fn Plain.then(self, outcome: Outcome, next: Plain) -> Plain {
   made
 }
 
+pub fn Plain.repeat(self, pause: Plain?) -> Plain {
+  // One round is an attempt, and the pause if that fails. A round that fails starts another.
+  var made = if pause is some(wait) { @then(:failure, wait.failing(Fraction(1))) } else { self }
+  failed = made.column(:failure)
+  for i in 0..made.size() {
+    rate = replace(edit made.rates[i][failed], Fraction(0))
+    for to, chance in @start { made.add(i, to, rate.mul(chance)) }
+  }
+
+  made
+}
+
 pub fn Plain.repeat_up_to(self, attempts: Int, pause: Plain?) -> Plain {
   if attempts == 1 { return self }
   rest = @repeat_up_to(attempts - 1, pause)

@@ -1,5 +1,5 @@
 // Tasks of every kind, for tests to draw. Each is built twice: by the package, and plainly.
-import waiting { Branch, Fraction, Stage, Task, TooManyStages, Wait }
+import waiting { Branch, Fraction, Stage, Task, TooManyStages, Trapped, Wait }
 
 import ./plain { Plain }
 
@@ -18,6 +18,8 @@ pub type Way =
   | three_in_order
   | fallback
   | two_fallbacks
+  | repeat
+  | repeat_with_pause
   | three_attempts
   | two_attempts_with_pause
 
@@ -37,7 +39,12 @@ pub fn Plan.build(self) -> Twins {
   for layer in @layers {
     (last, other) = (made[made.size - 1], made[made.size - 1 - layer.other])
     (a, b) = if layer.other_is_first { (other, last) } else { (last, other) }
-    built = layer.way.of(a, b, layer.timing) catch TooManyStages(_) { continue }
+    built = layer.way.of(a, b, layer.timing) catch e {
+      expect e is TooManyStages(_)
+        or e is Trapped(_) and a.plain.partial_moments(:success)[0].is_zero()
+      continue
+    }
+
     made.push(built)
   }
 
@@ -70,6 +77,14 @@ fn Way.of(self, a: Twins, b: Twins, timing: Timing) -> Twins {
     :two_fallbacks => Twins {
       task: waiting.with_fallbacks([a.task, b.task, b.task], most_stages),
       plain: a.plain.then(:failure, b.plain.then(:failure, b.plain)),
+    }
+    :repeat => Twins {
+      task: waiting.repeat(a.task, none, most_stages),
+      plain: a.plain.repeat(none),
+    }
+    :repeat_with_pause => Twins {
+      task: waiting.repeat(a.task, timing.wait(), most_stages),
+      plain: a.plain.repeat(timing.plain()),
     }
     :three_attempts => Twins {
       task: waiting.repeat_up_to(3, a.task, none, most_stages),

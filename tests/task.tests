@@ -1,5 +1,8 @@
 // Tasks at their simplest, and what they refuse.
-import waiting { Fraction, Invalid, exponential, in_order, repeat_up_to, task, with_fallbacks }
+import waiting {
+  Branch, Fraction, Invalid, Stage, Trapped, Wait, exponential, in_order, network, repeat,
+  repeat_up_to, retry, task, with_fallbacks, with_timeout,
+}
 
 import ./model { agree, float, power_of_ten }
 import ./recipe { Recipe }
@@ -49,4 +52,32 @@ test "one attempt has no pause, and fewer are refused" {
 
   cap = each(0, -1, Int.min_value())
   expect repeat_up_to(cap, only) fails Invalid.not_positive("the number of attempts", _)
+}
+
+fn named(name: Str) -> Wait {
+  network([Branch { to: name }], [Stage { name, rate: Fraction(1) }])
+}
+
+test "a repeat that can never succeed names a stage that it begins in, wherever the cause lies" {
+  (never_works, works) = (task(named("dial"), Fraction(1)), task(named("talk"), Fraction(0)))
+  attempt = each(
+    never_works,
+    in_order([never_works, works]),
+    in_order([repeat(task(named("dial"), Fraction(1, 2)), named("rest")), works, never_works]),
+    with_fallbacks([never_works, in_order([works, never_works])]),
+    with_timeout(repeat_up_to(2, never_works, named("rest")), named("timer")),
+  )
+
+  expect repeat(attempt, named("rest")) fails Trapped { stage: "dial" }
+  expect repeat(attempt, named("rest"), stage_limit: 1) fails Trapped { stage: "dial" }
+  expect retry(attempt.duration(), Fraction(1)) fails Trapped { stage: "dial" }
+}
+
+test "a repeat is accepted however small its chance is, and keeps stages that it never reaches" {
+  one = exponential(Fraction(1))
+  rare = task(one, Fraction(1).sub(power_of_ten(-400)))
+  expect repeat(rare).duration().mean() == power_of_ten(400)
+
+  made = repeat(with_fallbacks([task(one, Fraction(0)), task(one, Fraction(1))]), pause: one)
+  expect made.stage_count() == 3 and made.duration().mean() == Fraction(1)
 }

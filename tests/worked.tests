@@ -1,7 +1,7 @@
 // Tasks whose answers were worked out elsewhere.
 import waiting {
-  Fraction, Task, TooManyStages, Wait, erlang, exponential, in_order, repeat_up_to, sequence, task,
-  with_fallbacks, with_timeout,
+  Branch, Fraction, Stage, Task, TooManyStages, Trapped, Wait, erlang, exponential, in_order,
+  network, race, repeat, retry, repeat_up_to, sequence, task, with_fallbacks, with_timeout,
 }
 
 import ./model { agree, power_of_ten }
@@ -21,6 +21,21 @@ test "one stage beats a timer of two, three times in four" {
   made = timed()
   expect made.stage_count() == 2 and made.chance(:success) == Fraction(3, 4)
   expect moments(made.duration()) == (Fraction(3, 4), Fraction(7, 16))
+}
+
+test "a repeat knows that the failures are the slow attempts, which a retry doesn't" {
+  pause = exponential(Fraction(2))
+  made = repeat(timed(), pause)
+  expect made.stage_count() == 3 and made.chance(:success) == Fraction(1)
+  expect moments(made.duration()) == (Fraction(7, 6), Fraction(59, 36))
+  expect retry(timed().duration(), Fraction(1, 4), pause).variance() == Fraction(49, 36)
+}
+
+test "a call that's repeated if it times out has a 99th percentile of 214, and not 166" {
+  (call, timer) = (step(50, 40), step(100, 10))
+  attempt = with_timeout(sure(call), timer)
+  expect repeat(attempt).duration().percentile(99.0).round() == 214.0
+  expect retry(race([call, timer]), attempt.chance(:failure)).percentile(99.0).round() == 166.0
 }
 
 test "two attempts have one pause" {
@@ -44,6 +59,16 @@ test "a fallback only runs after a failure" {
   made = with_fallbacks(short_and_long())
   expect made.stage_count() == 8 and made.chance(:success) == Fraction(49, 50)
   expect made.duration().mean() == Fraction(3)
+}
+
+test "a login that's followed by a sure failure can only be repeated with a cap" {
+  login = network([Branch { to: "login" }], [Stage { name: "login", rate: Fraction(1) }])
+  doomed = with_timeout(in_order([sure(login), task(row(1), Fraction(1))]), row(1))
+  expect repeat(doomed) fails Trapped { stage: "login" }
+
+  capped = repeat_up_to(3, doomed)
+  expect capped.stage_count() == 6 and capped.chance(:success) == Fraction(0)
+  expect capped.duration().mean() == Fraction(9, 4)
 }
 
 test "the stages of a task and its timer multiply, up to the limit" {
