@@ -11,6 +11,7 @@ import ./src/equations { has_mean, has_variance }
 import ./src/fallible { Fallible }
 import ./src/fit { fewest_stages, fit }
 import ./src/fraction
+import ./src/given
 import ./src/named
 import ./src/problem { check_chance, check_positive, check_size, checked_float }
 import ./src/rates { Rates }
@@ -351,7 +352,10 @@ pub fn Wait.percentiles(self, percents: [F64]) -> List<F64> fails Invalid | Beyo
 // Something that takes a random time, and then ends in success or in failure.
 pub type Task {
   fallible: Fallible,
-  first_stage: Text,  // A stage that it can begin in, whichever way it goes on to end.
+
+  // A stage that it can begin in. No way of building a task makes an outcome possible from only
+  // some of its starts, so the runs of either outcome can begin there too.
+  first_stage: Text,
 }
 
 // Returns a task that lasts as long as the wait, and fails with a chance that doesn't depend on how
@@ -476,6 +480,19 @@ pub fn Task.duration(self) -> Wait {
   claim result.stage_count() == @stage_count()
 
   Wait { chain: @fallible.chain, first_stage: @first_stage }
+}
+
+// Returns the wait for just the runs that have this outcome, which has to have some chance. It's
+// built exactly, so on a large task with loops it takes as long as an exact answer does.
+pub fn Task.duration_given(self, outcome: Outcome) -> Wait fails Invalid {
+  claim if @fallible.can_end_in(outcome) returns is_possible { succeeds == is_possible }
+  claim if succeeds { result.stage_count() <= @stage_count() }
+
+  if not @fallible.can_end_in(outcome) {
+    fail :not_positive("the chance of {outcome.name}", Fraction(0))
+  }
+
+  Wait { chain: given.duration_given(@fallible, outcome), first_stage: @first_stage }
 }
 
 // Returns the chance of ending in `:success`, or in `:failure`.

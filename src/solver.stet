@@ -48,9 +48,28 @@ pub fn Solver.time_in_stages(self, start: [T]) -> List<T> {
   for group in @groups {
     for row in group { spread(edit amounts, row.stage, row.onward) }
     for row in reverse group {
-      returning = total(row.inflows.map(inflow => amounts[inflow.stage].times(inflow.value)))
+      returning = gather(amounts, row.inflows)
       amounts[row.stage] = amounts[row.stage].plus(returning).over(row.rate)
       spread(edit amounts, row.stage, row.exits)
+    }
+  }
+
+  amounts
+}
+
+// Returns the mean total that's gained from each stage on, if each stage gains at its own steady
+// rate. This takes the steps of `time_in_stages` backward.
+pub fn Solver.gains_from_stages(self, gain_rates: [T]) -> List<T> {
+  // A stage's item is first its rate of gain, and is then replaced by its total.
+  var amounts = copy gain_rates
+  for group in reverse @groups {
+    for row in group {
+      amounts[row.stage] = amounts[row.stage].plus(gather(amounts, row.exits)).over(row.rate)
+      spread(edit amounts, row.stage, row.inflows)
+    }
+
+    for row in reverse group {
+      amounts[row.stage] = amounts[row.stage].plus(gather(amounts, row.onward))
     }
   }
 
@@ -76,6 +95,10 @@ fn spread<T: Arithmetic>(edit amounts: [T], from: Size, shares: [Term<T>]) {
   for share in shares {
     amounts[share.stage] = amounts[share.stage].plus(amounts[from].times(share.value))
   }
+}
+
+fn gather<T: Arithmetic>(amounts: [T], shares: [Term<T>]) -> T {
+  total(shares.map(share => amounts[share.stage].times(share.value)))
 }
 
 // Returns the rows of one group. Bypassing a stage links each of its sources to each of its

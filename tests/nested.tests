@@ -1,5 +1,7 @@
-// Tasks that are nested in every way, against the plain version.
-import waiting { Fraction, Outcome, Trapped, repeat }
+// Tasks that are nested in every way, against the plain version and against one another.
+import waiting {
+  Fraction, Invalid, Outcome, Task, Trapped, exponential, repeat, win_chances, with_timeout,
+}
 
 import ./model { agree, float }
 import ./plan { Plan, Twins, every_nesting }
@@ -13,6 +15,14 @@ fn expect_same_answers(twins: Twins) {
     expect task.chance(outcome) == expected[0]
     expect agree(task.float_chance(outcome), float(expected[0]), 13)
     expect task.float_chance(outcome) <= 1.0
+
+    if expected[0].is_zero() {
+      expect task.duration_given(outcome) fails Invalid.not_positive(_, _)
+    } else {
+      wait = task.duration_given(outcome)
+      expect wait.stage_count() <= plain.size()
+      expect wait.moments(2) == [1, 2].map(k => expected[k].div(expected[0]))
+    }
   }
 
   (successes, failures) = (plain.partial_moments(:success), plain.partial_moments(:failure))
@@ -28,10 +38,44 @@ fn expect_same_answers(twins: Twins) {
   }
 }
 
+fn expect_outcomes_add_up(task: Task) {
+  expect task.chance(:success).add(task.chance(:failure)) == Fraction(1)
+
+  var mean = Fraction(0)
+  for outcome in Outcome.all {
+    chance = task.chance(outcome)
+    if chance.is_positive() {
+      mean = mean.add(chance.mul(task.duration_given(outcome).mean()))
+    }
+  }
+
+  expect task.duration().mean() == mean
+}
+
+// One stage beats the runs that succeed just as often as it times them out.
+fn expect_successes_race_fairly(task: Task) {
+  if task.chance(:success).is_zero() { return }
+  timer = exponential(Fraction(2, 3))
+  in_time = win_chances([task.duration_given(:success), timer])[0]
+  expect with_timeout(task, timer).chance(:success) == task.chance(:success).mul(in_time)
+}
+
+test "a random task's outcomes make up the whole of it" (plan: Plan) {
+  expect_outcomes_add_up(plan.build().task)
+}
+
+test "a random task's successes are an ordinary wait" (plan: Plan) {
+  expect_successes_race_fairly(plan.build().task)
+}
+
 test "a random task has the answers of its plain version" (plan: Plan) {
   expect_same_answers(plan.build())
 }
 
 test "each way of building nests in each other way" {
-  for twins in every_nesting() { expect_same_answers(twins) }
+  for twins in every_nesting() {
+    expect_same_answers(twins)
+    expect_outcomes_add_up(twins.task)
+    expect_successes_race_fairly(twins.task)
+  }
 }

@@ -81,3 +81,15 @@ test "a repeat is accepted however small its chance is, and keeps stages that it
   made = repeat(with_fallbacks([task(one, Fraction(0)), task(one, Fraction(1))]), pause: one)
   expect made.stage_count() == 3 and made.duration().mean() == Fraction(1)
 }
+
+test "the runs of one outcome keep their first stage's name, and drop the stages that they miss" {
+  made = with_fallbacks([
+    task(named("dial"), Fraction(1)),
+    task(named("talk"), Fraction(0)),
+    task(exponential(power_of_ten(400)), Fraction(0)),
+  ])
+
+  wait = made.duration_given(:success)
+  expect wait.stage_count() == 2 and agree(wait.chance_after(1.0), 2.0 * (-1.0).exp(), 13)
+  expect retry(wait, Fraction(1)) fails Trapped { stage: "dial" }
+}

@@ -1,7 +1,8 @@
 // Tasks whose answers were worked out elsewhere.
 import waiting {
-  Branch, Fraction, Stage, Task, TooManyStages, Trapped, Wait, erlang, exponential, in_order,
-  network, race, repeat, retry, repeat_up_to, sequence, task, with_fallbacks, with_timeout,
+  Branch, Fraction, Invalid, Outcome, Stage, Task, TooManyStages, Trapped, Wait, erlang,
+  exponential, in_order, network, race, repeat, retry, repeat_up_to, sequence, task, with_fallbacks,
+  with_timeout,
 }
 
 import ./model { agree, power_of_ten }
@@ -17,10 +18,17 @@ fn timed() -> Task { with_timeout(sure(exponential(Fraction(1))), row(2)) }
 
 fn moments(wait: Wait) -> (Fraction, Fraction) { (wait.mean(), wait.variance()) }
 
+// The mean of the runs that succeed, and of those that fail.
+fn means(made: Task) -> List<Fraction> {
+  Outcome.all.map(outcome => made.duration_given(outcome).mean())
+}
+
 test "one stage beats a timer of two, three times in four" {
   made = timed()
   expect made.stage_count() == 2 and made.chance(:success) == Fraction(3, 4)
   expect moments(made.duration()) == (Fraction(3, 4), Fraction(7, 16))
+  expect moments(made.duration_given(:success)) == (Fraction(2, 3), Fraction(7, 18))
+  expect moments(made.duration_given(:failure)) == (Fraction(1), Fraction(1, 2))
 }
 
 test "a repeat knows that the failures are the slow attempts, which a retry doesn't" {
@@ -29,6 +37,7 @@ test "a repeat knows that the failures are the slow attempts, which a retry does
   expect made.stage_count() == 3 and made.chance(:success) == Fraction(1)
   expect moments(made.duration()) == (Fraction(7, 6), Fraction(59, 36))
   expect retry(timed().duration(), Fraction(1, 4), pause).variance() == Fraction(49, 36)
+  expect made.duration_given(:failure) fails Invalid.not_positive("the chance of failure", _)
 }
 
 test "a call that's repeated if it times out has a 99th percentile of 214, and not 166" {
@@ -42,6 +51,7 @@ test "two attempts have one pause" {
   made = repeat_up_to(2, timed(), pause: exponential(Fraction(2)))
   expect made.stage_count() == 5 and made.chance(:success) == Fraction(15, 16)
   expect made.duration().mean() == Fraction(17, 16)
+  expect means(made) == [Fraction(29, 30), Fraction(5, 2)]
 }
 
 fn short_and_long() -> List<Task> {
@@ -52,6 +62,7 @@ test "two tasks in order stop at a failure, though the sequence of their duratio
   made = in_order(short_and_long())
   expect made.stage_count() == 8 and made.chance(:success) == Fraction(18, 25)
   expect made.duration().mean() == Fraction(11)
+  expect means(made) == [Fraction(12), Fraction(59, 7)]
   expect sequence(short_and_long().map(part => part.duration())).mean() == Fraction(12)
 }
 
@@ -59,6 +70,7 @@ test "a fallback only runs after a failure" {
   made = with_fallbacks(short_and_long())
   expect made.stage_count() == 8 and made.chance(:success) == Fraction(49, 50)
   expect made.duration().mean() == Fraction(3)
+  expect means(made) == [Fraction(138, 49), Fraction(12)]
 }
 
 test "a login that's followed by a sure failure can only be repeated with a cap" {
@@ -89,6 +101,7 @@ test "ten attempts all but never fail" {
   made = repeat_up_to(10, task(row(1), Fraction(1, 1000)))
   expect made.chance(:failure) == power_of_ten(-30)
   expect agree(made.float_chance(:failure), 1e-30, 13)
+  expect moments(made.duration_given(:failure)) == (Fraction(10), Fraction(10))
 }
 
 test "a cache falls back on a query that's timed and repeated" {
@@ -97,4 +110,8 @@ test "a cache falls back on a query that's timed and repeated" {
   made = with_fallbacks([lookup, repeat_up_to(3, query, pause: step(20, 10))])
   expect made.stage_count() == 612
   expect made.float_chance(:failure).to_fixed(9) == "0.000680901"
+
+  successes = made.duration_given(:success)
+  expect successes.float_mean().to_fixed(4) == "18.5471"
+  expect successes.percentile(99.0).to_fixed(2) == "185.52"
 }
