@@ -509,6 +509,31 @@ pub fn Task.float_chance(self, outcome: Outcome) -> F64 {
   @fallible.chance<Wide>(outcome).to_float()
 }
 
+// Returns the chance of having ended with this outcome by the deadline.
+pub fn Task.chance_by(self, outcome: Outcome, deadline: F64) -> F64 fails Invalid | BeyondFloats {
+  @chances_by(outcome, [deadline])[0]
+}
+
+// The same for several deadlines, in any order, which share their work.
+pub fn Task.chances_by(self, outcome: Outcome, deadlines: [F64]) -> List<F64>
+    fails Invalid | BeyondFloats {
+  // It's only made if a deadline needs it, since it refuses a rate that no float can hold.
+  var timeline: Timeline? = none
+  deadlines.map(deadline => {
+    if deadline.is_nan() { fail Invalid.deadline_is_nan }
+    if deadline <= 0.0 { return 0.0 }
+    if deadline == F64.infinity() { return @float_chance(outcome) }
+
+    var made = timeline.take() else Timeline.of_task(@fallible)
+    chances = made.at(deadline)
+    timeline = made
+    match outcome {
+      :success => chances.finished
+      :failure => chances.failed
+    }
+  })
+}
+
 // Every task succeeds or fails.
 pub proof fn Task.has_an_outcome(self) {
   claim if @chance(:success) returns success {

@@ -6,7 +6,7 @@ import ./chain { Chain }
 import ./concurrent
 import ./fraction { Fraction }
 import ./ordering { entered_stages }
-import ./rates { Rates }
+import ./rates { Rates, Term }
 import ./ratio { undoes, whole }
 import ./serial
 import ./solver { Solver }
@@ -127,6 +127,22 @@ pub fn Fallible.share(self, outcome: Outcome, stage: Size) -> Fraction {
 // The rate at which each stage ends the task with this outcome.
 pub fn Fallible.ending_rates(self, outcome: Outcome) -> List<Fraction> {
   List.filled_by(@size(), stage => @chain.finish_rate(stage).mul(@share(outcome, stage)))
+}
+
+// Returns the chain's rates, except that only a success goes to the finish. A failure goes to the
+// number after that.
+pub fn Fallible.rates_with_two_ends<T: Arithmetic>(self) -> Rates<T> {
+  var rates = Rates<T>.of(@chain)
+  for edit moves in rates.moves { moves.retain(move => move.stage != @size()) }
+  for (end, outcome) in [(@size(), Outcome.success), (@size() + 1, Outcome.failure)] {
+    for stage, rate in @ending_rates(outcome) {
+      if rate.is_positive() {
+        rates.moves[stage].push(Term { stage: end, value: T.from_fraction(rate) })
+      }
+    }
+  }
+
+  rates
 }
 
 // Whether the outcome has any chance. This only follows the moves, so it's quick and never rounds.

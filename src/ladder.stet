@@ -3,7 +3,7 @@
 
 import ./poisson { negligible }
 import ./problem { BeyondFloats }
-import ./ticker { Chances, Ticker, boost, surely_finished }
+import ./ticker { Chances, Ticker, boost }
 
 // Over many more ticks than this, the chances that are dropped as negligible could add up to a
 // wrong answer, even though they're boosted.
@@ -28,13 +28,18 @@ fn Ladder.climb_for(edit self, ticker: Ticker, mean: F64) -> Chances {
   var state = ticker.advance(ticker.start.map(chance => chance * boost), mean - left)
   while left > 0.0 {
     if level == @rungs.size { @add_rung(ticker) }
-    if @rungs[level].all(row => Chances.of(row).waiting == 0.0) { return surely_finished }
+
+    // Every run is over within this rung's time, so any more time would change nothing.
+    if @rungs[level].all(row => ticker.chances(row).waiting == 0.0) {
+      return ticker.chances(climb(state, @rungs[level]))
+    }
+
     if left.floor_mod(2.0) == 1.0 { state = climb(state, @rungs[level]) }
     left = (left / 2.0).floor()
     level += 1
   }
 
-  Chances.of(state)
+  ticker.chances(state)
 }
 
 fn Ladder.add_rung(edit self, ticker: Ticker) {
@@ -43,7 +48,7 @@ fn Ladder.add_rung(edit self, ticker: Ticker) {
   } else {
     size = ticker.start.size
     List.filled_by(
-      size - 1,
+      ticker.stage_count,
       stage => ticker.advance(List.filled_by(size, i => if i == stage { boost } else { 0.0 }), 1.0),
     )
   }
@@ -54,7 +59,7 @@ fn Ladder.add_rung(edit self, ticker: Ticker) {
 // Returns the state that this one leads to, over one rung's time.
 simd fn climb(state: [F64], rung: [List<F64>]) -> List<F64> {
   var next = List.filled(state.size, 0.0)
-  next[rung.size] = state[rung.size] * boost
+  for end in rung.size..state.size { next[end] = state[end] * boost }
   for stage, row in rung {
     chance = state[stage]
     if chance == 0.0 { continue }

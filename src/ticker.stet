@@ -1,29 +1,25 @@
 // Turns a chain into one that only moves at the ticks of a single random clock (uniformization).
 // The clock runs as fast as the fastest stage, and a slower stage sits most ticks out.
 //
-// A *state* has the chance of being in each stage, and then the chance of having finished.
+// A *state* has the chance of being in each stage, and then the chance of having finished. A
+// task has two ends: it only counts as finished if it has succeeded, and the chance of having
+// failed comes last.
 
 import math
 
 import ./arithmetic { Arithmetic, total }
-import ./chain { Chain }
 import ./poisson { negligible }
 import ./problem { checked_float }
 import ./rates { Rates }
 import ./wide { Wide }
 
-// The two add up to 1. Both are kept, so that each has all of its digits when it's tiny.
-pub data Chances { finished: F64, waiting: F64 }
+// They add up to 1. All are kept, so that each has all of its digits when it's tiny.
+pub data Chances { finished: F64, failed: F64 = 0.0, waiting: F64 }
 
-pub const surely_finished = Chances { finished: 1.0, waiting: 0.0 }
-
-// Scales away the drift that rounding has caused, which keeps both chances from 0 to 1.
-pub fn Chances.in_proportion(finished: F64, waiting: F64) -> Chances {
-  Chances { finished: finished / (finished + waiting), waiting: waiting / (finished + waiting) }
-}
-
-pub fn Chances.of(state: [F64]) -> Chances {
-  Chances.in_proportion(state[state.size - 1], math.sum(state[..state.size - 1]))
+// Scales away the drift that rounding has caused, which keeps each chance from 0 to 1.
+pub fn Chances.in_proportion(finished: F64, failed: F64, waiting: F64) -> Chances {
+  sum = finished + failed + waiting
+  Chances { finished: finished / sum, failed: failed / sum, waiting: waiting / sum }
 }
 
 // A chance that's too small for a float can add up to one that isn't, over many ticks. So where
@@ -36,18 +32,20 @@ data Inflow { from: u32, boosted_chance: F64 }
 pub type Ticker {
   pub readonly rate: F64,  // Ticks in a unit of time.
   pub readonly start: List<F64>,
+  pub readonly stage_count: Size,
   leaving: List<F64>,     // Each stage's chance of being left at a tick.
   inflows: List<Inflow>,  // The moves into each stage in turn.
   inflow_ends: List<Size>,
 }
 
-pub fn Ticker.new(chain: Chain) -> Ticker {
-  rates = Rates<Wide>.of(chain)
-  moves = List.filled_by(chain.size(), from => rates.moves[from].filter(move => move.stage != from))
+// The `ends` are numbered after the stages. A wait has one, and a task has two.
+pub fn Ticker.new(rates: Rates<Wide>, ends: Size) -> Ticker {
+  stage_count = rates.moves.size
+  moves = List.filled_by(stage_count, from => rates.moves[from].filter(move => move.stage != from))
   speeds = moves.map(row => total(row.map(move => move.value)))
   fastest = speeds.max_by(speed => speed.to_float()) else panic("a chain has a stage")
 
-  var arrivals = List.filled(chain.size() + 1, List<Inflow>())
+  var arrivals = List.filled(stage_count + ends, List<Inflow>())
   for from, row in moves {
     for move in row {
       arrivals[move.stage].push(Inflow {
@@ -65,11 +63,17 @@ pub fn Ticker.new(chain: Chain) -> Ticker {
 
   Ticker {
     rate: checked_float(fastest.to_float()),
-    start: rates.start.map(chance => chance.to_float()) + [0.0],
-    leaving: speeds.map(speed => speed.over(fastest).to_float()) + [0.0],
+    start: rates.start.map(chance => chance.to_float()) + List.filled(ends, 0.0),
+    stage_count,
+    leaving: speeds.map(speed => speed.over(fastest).to_float()) + List.filled(ends, 0.0),
     inflows,
     inflow_ends,
   }
+}
+
+pub fn Ticker.chances(self, state: [F64]) -> Chances {
+  ends = state[@stage_count..]
+  Chances.in_proportion(ends[0], ends[1..].sum(), math.sum(state[..@stage_count]))
 }
 
 // Sets `after` to the state one tick on from `before`.

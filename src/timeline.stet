@@ -2,10 +2,12 @@
 // weighted by how likely that number is. A Timeline keeps its work for the next question.
 
 import ./chain { Chain }
+import ./fallible { Fallible }
 import ./ladder { Ladder }
 import ./poisson
 import ./problem { BeyondFloats, Invalid, checked_float }
-import ./ticker { Chances, Ticker, surely_finished }
+import ./rates { Rates }
+import ./ticker { Chances, Ticker }
 
 // This keeps well clear of the chances that are dropped as negligible, which could move a
 // percentile.
@@ -20,19 +22,27 @@ pub type Timeline {
 }
 
 pub fn Timeline.new(chain: Chain) -> Timeline {
-  ticker = Ticker(chain)
+  Timeline.of_ticker(Ticker(Rates.of(chain), ends: 1))
+}
+
+pub fn Timeline.of_task(task: Fallible) -> Timeline {
+  Timeline.of_ticker(Ticker(task.rates_with_two_ends(), ends: 2))
+}
+
+fn Timeline.of_ticker(take ticker: Ticker) -> Timeline {
   Timeline {
-    history: [Chances.of(ticker.start)],
+    history: [ticker.chances(ticker.start)],
     state: ticker.start,
     scratch: ticker.start,
     ticker,
   }
 }
 
+// A task's deadline mustn't be infinite, since it takes the solver to say how a task ends.
 pub fn Timeline.at(edit self, deadline: F64) -> Chances {
   if deadline.is_nan() { fail Invalid.deadline_is_nan }
   if deadline <= 0.0 { return Chances { finished: 0.0, waiting: 1.0 } }
-  if deadline == F64.infinity() { return surely_finished }
+  if deadline == F64.infinity() { return Chances { finished: 1.0, waiting: 0.0 } }
   @after_ticks(deadline * @ticker.rate)
 }
 
@@ -73,7 +83,7 @@ fn has_reached(chances: Chances, percent: F64) -> Bool {
 fn Timeline.after_ticks(edit self, mean: F64) -> Chances {
   // Even a distant deadline begins tick by tick, since the wait may be over long before it.
   while F64(@history.size) <= poisson.fewest(mean) {
-    if @is_over() { return surely_finished }
+    if @is_over() { return @latest() }
     if @has_ticked_enough() { return @ladder.after_ticks(@ticker, mean) }
     @extend()
   }
@@ -81,15 +91,16 @@ fn Timeline.after_ticks(edit self, mean: F64) -> Chances {
   counts = poisson.counts(mean)
   while @history.size < counts.first + counts.chances.size and not @is_over() { @extend() }
 
-  var finished = 0.0, waiting = 0.0
+  var finished = 0.0, failed = 0.0, waiting = 0.0
   for i, chance in counts.chances {
     // The history only stops short once the wait is over.
-    chances = @history.get(counts.first + i) else surely_finished
+    chances = @history.get(counts.first + i) else @latest()
     finished += chance * chances.finished
+    failed += chance * chances.failed
     waiting += chance * chances.waiting
   }
 
-  Chances.in_proportion(finished, waiting)
+  Chances.in_proportion(finished, failed, waiting)
 }
 
 // Whether the ticks so far have cost about as much as a ladder does, which is the cube of the
@@ -98,10 +109,12 @@ fn Timeline.has_ticked_enough(self) -> Bool {
   F64(@history.size) * F64(@ticker.tick_cost()) >= 2.0 * F64(@state.size).powi(3)
 }
 
-fn Timeline.is_over(self) -> Bool { @history[@history.size - 1].waiting == 0.0 }
+fn Timeline.latest(self) -> Chances { @history[@history.size - 1] }
+
+fn Timeline.is_over(self) -> Bool { @latest().waiting == 0.0 }
 
 fn Timeline.extend(edit self) {
   @ticker.tick(@state, edit @scratch)
   swap(edit @state, edit @scratch)
-  @history.push(Chances.of(@state))
+  @history.push(@ticker.chances(@state))
 }

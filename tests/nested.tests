@@ -60,6 +60,30 @@ fn expect_successes_race_fairly(task: Task) {
   expect with_timeout(task, timer).chance(:success) == task.chance(:success).mul(in_time)
 }
 
+fn expect_same_deadlines(twins: Twins) {
+  task = twins.task
+  for outcome in Outcome.all {
+    chances = task.chances_by(outcome, [1.5, 0.4, 1e300, F64.infinity()])
+    expect agree(chances[0], twins.plain.chance_by(outcome, 1.5), 10)
+    expect agree(chances[1], twins.plain.chance_by(outcome, 0.4), 10)
+
+    overall = float(task.chance(outcome))
+    expect agree(chances[2], overall, 12) and agree(chances[3], overall, 13)
+    expect chances.all(chance => 0.0 <= chance <= 1.0)
+    if overall > 0.0 {
+      expect agree(chances[0], overall * task.duration_given(outcome).chance_by(1.5), 12)
+    }
+  }
+}
+
+test "a random task meets deadlines as its plain version does" (plan: Plan) {
+  expect_same_deadlines(plan.build())
+}
+
+test "each nesting meets deadlines as its plain version does" {
+  for twins in every_nesting() { expect_same_deadlines(twins) }
+}
+
 test "a random task's outcomes make up the whole of it" (plan: Plan) {
   expect_outcomes_add_up(plan.build().task)
 }

@@ -2,6 +2,8 @@
 // with the package.
 import waiting { Fraction, Outcome }
 
+import ./model { float }
+
 // `rates[i][j]` is the rate from stage i to stage j. Two more columns are for success and failure.
 pub data Plain { start: List<Fraction>, rates: List<List<Fraction>> }
 
@@ -98,6 +100,34 @@ pub fn Plain.partial_moments(self, outcome: Outcome) -> List<Fraction> {
   }
 
   found
+}
+
+// Returns the chance of having this outcome by the time. It takes steps that are short beside every
+// stage, each by its Taylor series. A path through 16 stages only shows up in the 16th term, so
+// it takes 20 more.
+pub fn Plain.chance_by(self, outcome: Outcome, time: F64) -> F64 {
+  rates = @rates.map(row => row.map(float))
+  steps = 1 + (4.0 * time * (rates.map(row => row.sum()).max() else 0.0)).to_int_clamped(0, 1 << 30)
+
+  var state = @start.map(float) + [0.0, 0.0]
+  for _ in 0..steps {
+    var term = state
+    for order in 1..=36 {
+      var change = List.filled(state.size, 0.0)
+      for from, row in rates {
+        for to, rate in row {
+          flow = term[from] * rate * time / F64(steps * order)
+          change[from] -= flow
+          change[to] += flow
+        }
+      }
+
+      for i, amount in change { state[i] += amount }
+      term = change
+    }
+  }
+
+  state[@column(outcome)]
 }
 
 // Solves speed * x = gain + rates * x, by Gauss-Jordan elimination.

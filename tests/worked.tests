@@ -23,12 +23,18 @@ fn means(made: Task) -> List<Fraction> {
   Outcome.all.map(outcome => made.duration_given(outcome).mean())
 }
 
+// The chances of having succeeded by the deadline, and of having failed.
+fn chances_by(made: Task, deadline: F64) -> List<Text> {
+  Outcome.all.map(outcome => made.chance_by(outcome, deadline).to_fixed(6))
+}
+
 test "one stage beats a timer of two, three times in four" {
   made = timed()
   expect made.stage_count() == 2 and made.chance(:success) == Fraction(3, 4)
   expect moments(made.duration()) == (Fraction(3, 4), Fraction(7, 16))
   expect moments(made.duration_given(:success)) == (Fraction(2, 3), Fraction(7, 18))
   expect moments(made.duration_given(:failure)) == (Fraction(1), Fraction(1, 2))
+  expect chances_by(made, 1.0) == ["0.580831", "0.148499"]
 }
 
 test "a repeat knows that the failures are the slow attempts, which a retry doesn't" {
@@ -52,6 +58,7 @@ test "two attempts have one pause" {
   expect made.stage_count() == 5 and made.chance(:success) == Fraction(15, 16)
   expect made.duration().mean() == Fraction(17, 16)
   expect means(made) == [Fraction(29, 30), Fraction(5, 2)]
+  expect chances_by(made, 2.0) == ["0.811962", "0.023198"]
 }
 
 fn short_and_long() -> List<Task> {
@@ -110,6 +117,7 @@ test "a cache falls back on a query that's timed and repeated" {
   made = with_fallbacks([lookup, repeat_up_to(3, query, pause: step(20, 10))])
   expect made.stage_count() == 612
   expect made.float_chance(:failure).to_fixed(9) == "0.000680901"
+  expect made.chance_by(:success, 200.0).to_fixed(6) == "0.992332"
 
   successes = made.duration_given(:success)
   expect successes.float_mean().to_fixed(4) == "18.5471"
