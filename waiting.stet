@@ -496,17 +496,11 @@ pub fn Task.duration_given(self, outcome: Outcome) -> Wait fails Invalid {
 }
 
 // Returns the chance of ending in `:success`, or in `:failure`.
-pub fn Task.chance(self, outcome: Outcome) -> Fraction {
-  chances = @fallible.exact_chances()
-  match outcome {
-    :success => chances.success
-    :failure => chances.failure
-  }
-}
+pub fn Task.chance(self, outcome: Outcome) -> Fraction { @fallible.exact_chances().of(outcome) }
 
 // The same as `chance`, in floats. A tiny one keeps its digits.
 pub fn Task.float_chance(self, outcome: Outcome) -> F64 {
-  @fallible.chance<Wide>(outcome).to_float()
+  @fallible.float_chances().of(outcome).to_float()
 }
 
 // Returns the chance of having ended with this outcome by the deadline.

@@ -10,6 +10,7 @@ import ./rates { Rates, Term }
 import ./ratio { undoes, whole }
 import ./serial
 import ./solver { Solver }
+import ./wide { Wide }
 
 pub type Outcome = success | failure
 
@@ -155,28 +156,57 @@ pub fn Fallible.can_end_in(self, outcome: Outcome) -> Bool {
   false
 }
 
-// Returns the chance of an outcome. That's the time spent in each stage, times the rate at which
-// the stage ends that way. Nothing is subtracted in T, so a tiny chance keeps its digits.
-pub fn Fallible.chance<T: Arithmetic>(self, outcome: Outcome) -> T {
-  rates = Rates<T>.of(@chain)
-  times = Solver<T>.new(rates).time_in_stages(rates.start)
-
-  var wanted = T.whole(0), either = T.whole(0)
-  for stage, rate in @ending_rates(outcome) {
-    wanted = wanted.plus(times[stage].times(T.from_fraction(rate)))
-    either = either.plus(times[stage].times(T.from_fraction(@chain.finish_rate(stage))))
-  }
-
-  // The total is 1. But rounding could take a near certainty above that, and a share can't be.
-  wanted.over(either)
+// Whether every run has this outcome.
+pub fn Fallible.always_ends_in(self, outcome: Outcome) -> Bool {
+  Outcome.all.all(other => other == outcome or not @can_end_in(other))
 }
 
-pub data ExactChances { success: Fraction, failure: Fraction }
+pub data Split<T: Arithmetic> { success: T, failure: T }
 
-pub fn Fallible.exact_chances(self) -> ExactChances {
+pub fn Split.of(self, outcome: Outcome) -> T {
+  match outcome {
+    :success => @success
+    :failure => @failure
+  }
+}
+
+pub fn Fallible.exact_chances(self) -> Split<Fraction> {
   claim result.failure.value().plus(result.success.value()) == whole(1)
 
-  success = @chance<Fraction>(:success)
+  // A repeat always succeeds, and solving its loop exactly could take minutes.
+  success = if @always_ends_in(:success) {
+    Fraction(1)
+  } else {
+    @chance_from(@time_in_stages<Fraction>(), :success)
+  }
+
   proof undoes(whole(1), success.value())
-  ExactChances { success, failure: Fraction(1).sub(success) }
+  Split { success, failure: Fraction(1).sub(success) }
+}
+
+// Neither is what the other leaves over, so a tiny one keeps its digits.
+pub fn Fallible.float_chances(self) -> Split<Wide> {
+  times = @time_in_stages<Wide>()
+  (success, failure) = (@chance_from(times, :success), @chance_from(times, :failure))
+
+  // Rounding could take a near certainty above 1, and a share of the total can't be.
+  either = success.plus(failure)
+  Split { success: success.over(either), failure: failure.over(either) }
+}
+
+fn Fallible.time_in_stages<T: Arithmetic>(self) -> List<T> {
+  rates = Rates<T>.of(@chain)
+  Solver<T>.new(rates).time_in_stages(rates.start)
+}
+
+// An outcome's chance is the time spent in each stage, times the rate at which it ends that way.
+fn Fallible.chance_from<T: Arithmetic>(self, times: [T], outcome: Outcome) -> T {
+  var chance = T.whole(0)
+  for stage, rate in @ending_rates(outcome) {
+    if rate.is_positive() {
+      chance = chance.plus(times[stage].times(T.from_fraction(rate)))
+    }
+  }
+
+  chance
 }

@@ -17,7 +17,13 @@ pub fn duration_given(task: Fallible, outcome: Outcome) -> Chain {
 
   finish = task.size()
   endings = task.ending_rates(outcome)
-  chances = Solver<Fraction>.new(Rates.of(task.chain)).gains_from_stages(endings)
+
+  // The chance of the outcome from each stage. A sure one needs no solving, which can take minutes.
+  chances = if task.always_ends_in(outcome) {
+    List.filled(finish, Fraction(1))
+  } else {
+    Solver<Fraction>.new(Rates.of(task.chain)).gains_from_stages(endings)
+  }
 
   stages = List.filled_by(finish, stage => {
     var moves = task.chain.stages[stage]

@@ -93,3 +93,11 @@ test "the runs of one outcome keep their first stage's name, and drop the stages
   expect wait.stage_count() == 2 and agree(wait.chance_after(1.0), 2.0 * (-1.0).exp(), 13)
   expect retry(wait, Fraction(1)) fails Trapped { stage: "dial" }
 }
+
+// Solving this exactly would take minutes.
+test "a large repeat is known to succeed without being solved" {
+  call = task(waiting.step(Fraction(50), Fraction(40)), Fraction(1, 50))
+  made = repeat(with_timeout(call, waiting.step(Fraction(140), Fraction(2))))
+  expect made.chance(:success) == Fraction(1)
+  expect agree(made.duration_given(:success).float_mean(), made.duration().float_mean(), 13)
+}
