@@ -1,5 +1,8 @@
-// Asks each question of waits that are at or near the default stage limit.
-import waiting { Branch, Fraction, Stage, Wait, parallel, race, retry, retry_up_to, sequence }
+// Asks each question of waits and tasks that are at or near the default stage limit.
+import waiting {
+  Branch, Fraction, Outcome, Stage, Task, Wait, in_order, parallel, race, repeat, repeat_up_to,
+  retry, retry_up_to, sequence, task, with_fallbacks, with_timeout,
+}
 
 data Wrong { what: Text }
 
@@ -38,6 +41,36 @@ fn check_all(name: Str, wait: Wait) {
   check("{name} has one variance", wait.float_variance().is_near(variance, variance * 1e-8))
 }
 
+fn check_task(name: Str, made: Task) {
+  check("{name} is near the limit", made.stage_count() > 9_000)
+
+  deadline = made.duration().percentile(80.0)
+  var ended = 0.0, mean = Fraction(0)
+  for outcome in Outcome.all {
+    (exact, by_deadline) = (made.chance(outcome), made.chance_by(outcome, deadline))
+    chance = exact.to_float() else panic("it fits in a float")
+    check("{name} has one chance", made.float_chance(outcome).is_near(chance, chance * 1e-10))
+    ended += by_deadline
+    if exact.is_zero() { continue }
+
+    runs = made.duration_given(outcome)
+    mean = mean.add(exact.mul(runs.mean()))
+    check("{name} has one curve", by_deadline.is_near(chance * runs.chance_by(deadline), 1e-10))
+  }
+
+  check("{name} ends by its percentile", ended.is_near(0.8, 1e-9))
+  check("{name} is made up of its outcomes", mean == made.duration().mean())
+}
+
+fn check_tasks() {
+  timed = with_timeout(task(step(97, 10), Fraction(1, 50)), step(100, 10))
+  check_task("a timed task", timed)
+  check_task("a repeat", repeat(timed, pause: step(20, 10)))
+  check_task("a limited repeat", repeat_up_to(100, task(step(10, 1), Fraction(1, 2))))
+  check_task("tasks in order", in_order(List.filled(2_500, task(step(2, 1), Fraction(1, 2)))))
+  check_task("fallbacks", with_fallbacks(List.filled(100, task(step(10, 1), Fraction(9, 10)))))
+}
+
 fn main() {
   pair = [step(97, 10), step(69, 7)]
   check_all("a step", step(100, 1))
@@ -51,4 +84,6 @@ fn main() {
   check("the ring's mean is exact", ring(10_000).mean() == Fraction(20_000))
   chances = waiting.win_chances(pair)
   check("somebody wins", chances[0].add(chances[1]) == Fraction(1))
+
+  check_tasks()
 }
