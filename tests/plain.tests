@@ -103,7 +103,7 @@ pub fn Plain.partial_moments(self, outcome: Outcome) -> List<Fraction> {
 }
 
 // Returns the chance of having this outcome by the time. It takes steps that are short beside every
-// stage, each by its Taylor series. A path through 16 stages only shows up in the 16th term, so
+// stage, each by its Taylor series. A path through 18 stages only shows up in the 18th term, so
 // it takes 20 more.
 pub fn Plain.chance_by(self, outcome: Outcome, time: F64) -> F64 {
   rates = @rates.map(row => row.map(float))
@@ -112,7 +112,7 @@ pub fn Plain.chance_by(self, outcome: Outcome, time: F64) -> F64 {
   var state = @start.map(float) + [0.0, 0.0]
   for _ in 0..steps {
     var term = state
-    for order in 1..=36 {
+    for order in 1..=38 {
       var change = List.filled(state.size, 0.0)
       for from, row in rates {
         for to, rate in row {

@@ -31,8 +31,9 @@ pub data Plan { leaves: [Leaf; 3], layers: List<Layer> } where layers.size <= 5
 
 pub data Twins { task: Task, plain: Plain }
 
-// A layer that would pass this is left out, which keeps the plain version quick.
-const most_stages = 16
+// A layer that would pass this is left out, which keeps the plain version quick. Each of
+// `every_nesting` fits.
+const most_stages = 18
 
 pub fn Plan.build(self) -> Twins {
   var made = @leaves.map(leaf => leaf.build())

@@ -1,6 +1,6 @@
 // Tasks at their simplest, and what they refuse.
 import waiting {
-  Branch, Fraction, Invalid, Stage, Trapped, Wait, exponential, in_order, network, repeat,
+  Branch, Fraction, Invalid, Stage, Trapped, Wait, erlang, exponential, in_order, network, repeat,
   repeat_up_to, retry, task, with_fallbacks, with_timeout,
 }
 
@@ -29,6 +29,14 @@ test "a tiny chance of either outcome keeps its digits" {
   expect agree(task(wait, tiny).float_chance(:failure), float(tiny), 13)
   expect task(wait, tiny).float_chance(:success) == 1.0
   expect agree(task(wait, Fraction(1).sub(tiny)).float_chance(:success), float(tiny), 13)
+}
+
+test "a tiny chance of timing out keeps its digits, and its runs are still exact" {
+  // Each of the timer's stages has to beat the task's one, at even odds.
+  made = with_timeout(task(exponential(Fraction(1)), Fraction(0)), erlang(900, Fraction(1)))
+  expect agree(made.float_chance(:failure), (0.5).powi(900), 13)
+  expect agree(made.chance_by(:failure, 1e4), (0.5).powi(900), 12)
+  expect made.duration_given(:failure).mean() == Fraction(450)
 }
 
 test "a failure chance has to be from 0 to 1" {
