@@ -1,6 +1,6 @@
 # waiting
 
-How long will a job take if two steps run side by side and a third may need repeating? This Stet package answers without simulation. Each step is a phase-type distribution: a small network of stages that each end at a constant rate. You build steps from a mean and a spread, combine them, and ask.
+How long will a job take if two steps run side by side and a third may need repeating? This Stet package answers without simulation. Each step is a phase-type distribution: a small network of stages that each end at a constant rate. You build steps from a mean and a spread, combine them, and ask. For work that can fail, time out or give up, see [Tasks](#tasks).
 
 Add it with `stet add DIR local/waiting`, where DIR is this folder.
 
@@ -50,20 +50,82 @@ The lists can have any number of waits, and the pause is optional. Parts are ind
 
 | A call fails with | If |
 |-|-|
-| `Trapped { stage }` | The wait might never finish. |
+| `Trapped { stage }` | The wait might never finish, or a task that can never succeed is repeated with no cap. |
 | `TooManyStages { needed, limit }` | It would have more than 10,000 stages. Pass `stage_limit` for another limit. |
-| `Invalid` | An argument means nothing, such as a negative rate or an unknown stage. |
+| `Invalid` | An argument means nothing, such as a negative rate, an unknown stage or an outcome that has no chance. |
 | `BeyondFloats` | A float can't hold the answer or the fastest rate, or a deadline or a percentile is some 1e80 times as long as the fastest stage, and the wait may not be over by then. |
+
+## Tasks
+
+A wait only finishes. A *task* takes a random time, and ends in `:success` or in `:failure`. Here a cache falls back on a query, which has a timeout and gets three attempts.
+
+```stet
+import local/waiting { Fraction, Wait }
+
+fn step(mean: Int, spread: Int) -> Wait { waiting.step(Fraction(mean), Fraction(spread)) }
+
+fn main() {
+  cache = waiting.task(step(2, 1), failure_chance: Fraction(3, 10))
+  query = waiting.task(step(50, 40), failure_chance: Fraction(1, 50))
+  attempt = waiting.with_timeout(query, timer: step(100, 10))
+  lookup = waiting.with_fallbacks([cache, waiting.repeat_up_to(3, attempt, pause: step(20, 10))])
+
+  Console.print("{lookup.stage_count()}")  // 612
+  Console.print(lookup.float_chance(:failure).to_fixed(5))  // 0.00068
+  Console.print(lookup.chance_by(:success, 200.0).to_fixed(4))  // 0.9923
+
+  answered = lookup.duration_given(:success)
+  Console.print(answered.float_mean().to_fixed(1))  // 18.5
+  Console.print(answered.percentile(99.0).to_fixed(1))  // 185.5
+}
+```
+
+| To build | Call | Stages |
+|-|-|-|
+| A wait that fails with some chance, however long it took | `task(w, failure_chance)` | w |
+| One that fails as soon as a timer ends | `with_timeout(a, timer)` | a × timer |
+| One by one, until one fails | `in_order([a, b])` | a + b |
+| One by one, until one succeeds | `with_fallbacks([a, b])` | a + b |
+| Again until it succeeds | `repeat(a, pause: p)` | a + p |
+| The same, but failing when n attempts have | `repeat_up_to(n, a, pause: p)` | n × a + (n − 1) × p |
+
+These nest freely. A timer or a pause is any wait, the pause is optional, and each attempt starts afresh, with its timers. Stages count even if they can never be reached, and each call but `task` takes a `stage_limit`.
+
+| To ask | Exactly | In floats |
+|-|-|-|
+| The number of stages | `stage_count()` | |
+| The chance of an outcome | `chance(outcome)` | `float_chance(outcome)` |
+| The chance of having had it by a deadline | | `chance_by(outcome, t)`, `chances_by(outcome, ts)` |
+| The wait for it to end, either way | `duration()` | |
+| The wait for just the runs that have an outcome | `duration_given(outcome)` | |
+
+Those waits work in every question and combination above. But they no longer know how the task ended, so a job that gives up counts as meeting `duration().chance_by(t)`. For the same reason, use `repeat` and not `retry` when an attempt can time out: the failures are the slow attempts, and `retry` would treat them as typical. For a call of 50 ± 40 with a timer of 100 ± 10, it puts the 99th percentile at 166, when it's really 214.
+
+### Fixed timeouts
+
+No number of stages gives a fixed time, so use a timer with a small spread. This is how close that comes for a call of 50 ± 40 that's repeated until it's in time, as demo/timeout.stet works out.
+
+| Timer | Stages | Attempts that time out | 99th percentile |
+|-|-|-|-|
+| 100 ± 50 | 8 | 19.41% | 215.6 |
+| 100 ± 20 | 50 | 12.50% | 214.7 |
+| 100 ± 10 | 200 | 11.37% | 214.2 |
+| 100 ± 5 | 800 | 11.08% | 214.2 |
+| 100 ± 2 | 5,000 | 11.00% | 214.5 |
+| Exactly 100 | - | 10.98% | 214.6 |
+
+Halving the spread takes four times the stages, and leaves about a quarter of the error in the chance. The timer's spread has to be small beside the call's too, and more so if timeouts are rare.
 
 ## Accuracy and cost
 
-Float answers are tested to between 8 and 13 digits, and a tiny chance keeps its digits down to about 1e-280. A variance has the fewest: 8 at 10,000 stages, and only 4 if you raise the limit to a million.
+Float answers are tested to between 8 and 13 digits, and a tiny chance keeps its digits down to about 1e-280. A task's `float_chance` keeps them for as long as a float can, and takes about as long as a wait's `float_mean`. Its deadlines take about as long as a wait's. A variance has the fewest: 8 at 10,000 stages, and only 4 if you raise the limit to a million.
 
 Where the curve is level to within rounding, a percentile may be anywhere on the level part. That happens when you ask for the 95th, say, and exactly 5% of waits take a far longer route.
 
 Most questions about 10,000 stages take between a few milliseconds and a few seconds. The limit counts stages and not work, and these cost more:
 
 - **Exact answers with thousands of digits.** The variance of two retried steps in parallel takes 1 s at 650 stages and 45 s at 2,500. In floats it takes 0.1 s at 9,500. The mean of up to 2,000 attempts takes 4 s if the failure chance has 15 digits.
+- **A task's `chance` and `duration_given`,** which are exact answers too, even if you only ask the wait for floats. For a step of 50 ± 40 with a timer of 140 ± 2 (9,800 stages), each takes 25 s. With a loop inside the timeout, they can take minutes. `float_chance` and `chance_by` take under a second on both.
 - **Many loops side by side,** even in floats. The mean of a race of eleven retried steps (2,048 stages) takes 10 s, and that grows with the cube of the stages.
 - **Deadlines and percentiles that are long beside the fastest stage.** The work is the lesser of stages × fastest rate × deadline and the cube of the stages.
   - With rates a billion apart, 300 stages take 0.5 s, 1,000 take 9 s and 300 MB, and 2,000 take a minute and 1.3 GB. Ten thousand would take hours and over 30 GB, so leave out a step that's too short to matter.
@@ -91,6 +153,13 @@ Most questions about 10,000 stages take between a few milliseconds and a few sec
 - `win_chances` and `float_win_chances` are refused just when their race would be, and before it's built.
 - A network is refused for its size just when it describes more stages than the limit, and before it's built.
 
+**Tasks.**
+
+- Every task ends: each of its stages has a path to the end, and each way to end is shared between success and failure by a chance from 0 to 1. For `repeat` and `duration_given`, the paths are checked on every call.
+- A task's two exact chances add up to 1. That's because the chance of failure is worked out as what's left, so it doesn't show that either is right.
+- A task has the number of stages in the table, and so does its duration. If its other arguments are valid, a combination is refused just when that's over the limit, and a call that's refused hasn't begun to build. The duration of one outcome has no more stages. For that and for `repeat`, the count is checked on every call.
+- A `repeat` is refused as trapped, and a `duration_given` as invalid, just if a search of the stages finds no way to the outcome. The search is only tested.
+
 **Fractions.** Adding, subtracting, multiplying, dividing, comparing and rounding up are exact. That a canceled factor leaves no remainder is checked on every call.
 
 These cover the calls that return or are refused. The package isn't proved free of panics.
@@ -101,7 +170,9 @@ These cover the calls that return or are refused. The package isn't proved free 
 - That a network is built as it's described, that it's only refused as trapped if it is, and that the stage named is in the trap itself. These are compared with plain models, on every way to link three stages and on random networks of up to eight.
 - The moments of races, parallel waits and retries, and that the chances of winning add up to 1, against formulas and identities.
 - Deadlines, percentiles and all other float answers, against formulas and the exact answers, with rates from 1e-330 to 1e330.
+- All of a task's chances, times and deadlines, and when a repeat is trapped. These are compared with a plain version, on each way of building inside each other way and on random nestings. Which stage is named is tested on examples.
+- That a task's mean is exactly the means of its outcomes, weighted by their chances, on the same tasks and on some at the stage limit.
 - That each call's limit is 10,000 by default, and the sizes that a refusal reports.
 - That hubs, trees and a short loop beside a long one are solved without linking every stage to every other.
 - That fractions are in lowest terms.
-- What the example above and the demo print, which scripts in test/ check.
+- What the examples above and the demos print, which scripts in test/ check.
