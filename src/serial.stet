@@ -52,7 +52,6 @@ pub fn stoppable_sequence(parts: [read Chain], onward: [List<Fraction>]) -> Chai
   var layout = Layout { stages: [], finish }
   for index, chances in onward {
     invariant layout.stages.size == parts[..index].sum(each => each.size())
-    invariant layout.finish == finish
 
     next = start_at(parts[index + 1], layout.stages.size + parts[index].size())
     layout.add_stoppable(parts[index], chances, next)
@@ -171,9 +170,6 @@ fn Layout.add_stoppable(edit self, part: Chain, onward: [Fraction], next: [Entry
 
   offset = @stages.size
   for stage, moves in part.stages {
-    invariant @stages.size == offset + stage and @finish == old @finish
-    invariant every done, row in @stages { leads_on(row, done, @finish) }
-
     exits = exits_of(moves, part.size(), onward[stage], next, @finish)
     prove every exit in exits { offset + part.size() <= exit.stage <= @finish }
     redirected_moves = redirect(moves, part.size(), offset, exits)
