@@ -142,13 +142,13 @@ Most questions about 10,000 stages take between a few milliseconds and a few sec
 
 **Finishing.**
 
-- Every wait's start chances add up to exactly 1, and each of its stages has a path to the finish. For a network that you describe, the paths are checked on every call, and for everything else they follow from how the wait is built.
+- Every wait's start chances add up to exactly 1, and each of its stages has a path to the finish. For a network that you describe, a `repeat` and a `duration_given`, the paths are checked on every call, and for everything else they follow from how the wait is built.
 - A `retry` is refused as trapped just if it always fails. If the attempt begins with a network that you described, the stage that's named is one that the network can begin in.
 
 **The stage limit.**
 
 - No call returns a wait with more stages than its limit.
-- No wait has more ways to begin than it has stages. For a network that you describe, that's checked on every call.
+- No wait has more ways to begin than it has stages. For a network that you describe, a `repeat` and a `duration_given`, that's checked on every call.
 - A step, a row of stages, a sequence, a race, a parallel wait or a retry has the number of stages in the table. If its other arguments are valid, it's refused just when that's over the limit, and a call that's refused hasn't begun to build.
 - `win_chances` and `float_win_chances` are refused just when their race would be, and before it's built.
 - A network is refused for its size just when it describes more stages than the limit, and before it's built.
