@@ -1,7 +1,7 @@
 // What every task is made of: the chain for its duration, and how each way out of that chain is
 // shared between success and failure.
 
-import ./arithmetic { Arithmetic, total }
+import ./arithmetic { Arithmetic }
 import ./chain { Chain }
 import ./concurrent
 import ./fraction { Fraction }
