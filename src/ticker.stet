@@ -7,9 +7,8 @@
 
 import math
 
-import ./arithmetic { Arithmetic, total }
+import ./pace { Pace }
 import ./poisson { negligible }
-import ./problem { checked_float }
 import ./rates { Rates }
 import ./wide { Wide }
 
@@ -40,32 +39,25 @@ pub type Ticker {
 
 // The `ends` are numbered after the stages. A wait has one, and a task has two.
 pub fn Ticker.new(rates: Rates<Wide>, ends: Size) -> Ticker {
-  stage_count = rates.moves.size
-  moves = List.filled_by(stage_count, from => rates.moves[from].filter(move => move.stage != from))
-  speeds = moves.map(row => total(row.map(move => move.value)))
-  fastest = speeds.max_by(speed => speed.to_float()) else panic("a chain has a stage")
-
-  var arrivals = List.filled(stage_count + ends, List<Inflow>())
-  for from, row in moves {
-    for move in row {
-      arrivals[move.stage].push(Inflow {
-        from: u32(from),
-        boosted_chance: move.value.over(fastest).to_float(shift: boost_bits),
-      })
-    }
-  }
+  pace = Pace(rates, ends)
 
   var inflows = List<Inflow>(), inflow_ends = List<Size>()
-  for arrival in arrivals {
-    inflows.extend(arrival)
+  for arrivals in pace.arrivals {
+    for arrival in arrivals {
+      inflows.push(Inflow {
+        from: u32(arrival.stage),
+        boosted_chance: arrival.value.to_float(shift: boost_bits),
+      })
+    }
+
     inflow_ends.push(inflows.size)
   }
 
   Ticker {
-    rate: checked_float(fastest.to_float()),
+    rate: pace.rate,
     start: rates.start.map(chance => chance.to_float()) + List.filled(ends, 0.0),
-    stage_count,
-    leaving: speeds.map(speed => speed.over(fastest).to_float()) + List.filled(ends, 0.0),
+    stage_count: rates.moves.size,
+    leaving: pace.leaving,
     inflows,
     inflow_ends,
   }

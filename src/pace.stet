@@ -1,0 +1,33 @@
+// What one tick does to a chain, on a clock that runs as fast as its fastest stage.
+
+import ./arithmetic { Arithmetic, total }
+import ./problem { checked_float }
+import ./rates { Rates, Term }
+import ./wide { Wide }
+
+// The lists have an item for each stage, and then for each end.
+pub data Pace {
+  rate: F64,                         // Ticks in a unit of time.
+  leaving: List<F64>,                // The chance of being left at a tick.
+  arrivals: List<List<Term<Wide>>>,  // The stages that lead here, and their chances of doing so.
+}
+
+pub fn Pace.new(rates: Rates<Wide>, ends: Size) -> Pace {
+  stage_count = rates.moves.size
+  moves = List.filled_by(stage_count, from => rates.moves[from].filter(move => move.stage != from))
+  speeds = moves.map(row => total(row.map(move => move.value)))
+  fastest = speeds.max_by(speed => speed.to_float()) else panic("a chain has a stage")
+
+  var arrivals = List.filled(stage_count + ends, List<Term<Wide>>())
+  for from, row in moves {
+    for move in row {
+      arrivals[move.stage].push(Term { stage: from, value: move.value.over(fastest) })
+    }
+  }
+
+  Pace {
+    rate: checked_float(fastest.to_float()),
+    leaving: speeds.map(speed => speed.over(fastest).to_float()) + List.filled(ends, 0.0),
+    arrivals,
+  }
+}
