@@ -13,7 +13,9 @@ import ./src/fit { fewest_stages, fit }
 import ./src/fraction
 import ./src/given
 import ./src/named
-import ./src/problem { check_chance, check_positive, check_size, checked_float }
+import ./src/problem {
+  check_chance, check_elapsed, check_percent, check_positive, check_size, checked_float,
+}
 import ./src/rates { Rates }
 import ./src/ratio { sum }
 import ./src/serial
@@ -347,6 +349,29 @@ pub fn Wait.percentile(self, percent: F64) -> F64 fails Invalid | BeyondFloats {
 pub fn Wait.percentiles(self, percents: [F64]) -> List<F64> fails Invalid | BeyondFloats {
   var timeline = Timeline(@chain)
   percents.map(percent => timeline.percentile(percent))
+}
+
+// Returns the chance of finishing within a `further` time, for a wait that's still running after
+// the `elapsed` time.
+pub fn Wait.chance_within(self, further: F64, elapsed: F64) -> F64 fails Invalid | BeyondFloats {
+  check_elapsed(elapsed)
+  if further.is_nan() { fail Invalid.deadline_is_nan }
+  if further <= 0.0 { return 0.0 }
+  if further == F64.infinity() { return 1.0 }
+
+  var timeline = Timeline.of_time_left(@chain, elapsed)
+  timeline.at(further).finished
+}
+
+// Returns the further time within which `percent` of the runs finish, of those that are still going
+// after the `elapsed` time. So 50.0 gives the median time left.
+pub fn Wait.percentile_left(self, percent: F64, elapsed: F64) -> F64 fails Invalid | BeyondFloats {
+  check_elapsed(elapsed)
+  check_percent(percent)
+  if percent == 0.0 { return 0.0 }
+
+  var timeline = Timeline.of_time_left(@chain, elapsed)
+  timeline.percentile(percent)
 }
 
 // Something that takes a random time, and then ends in success or in failure.

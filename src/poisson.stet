@@ -34,3 +34,9 @@ pub fn counts(mean: F64) -> Counts {
 // Returns a count that there are all but surely more ticks than, without listing any. By Chernoff's
 // bound, falling 38 standard deviations short has a chance below exp(-38^2 / 2).
 pub fn fewest(mean: F64) -> F64 { mean.sqrt() * (mean.sqrt() - 38.0) }
+
+// Returns the highest count whose chance isn't negligible.
+pub fn most(mean: F64) -> Int {
+  likely = counts(mean)
+  likely.first + likely.chances.size - 1
+}

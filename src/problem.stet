@@ -41,6 +41,7 @@ pub type Invalid =
   | nothing_to_combine
   | deadline_is_nan
   | not_a_percent(F64)
+  | not_an_elapsed_time(F64)
 
 pub Invalid is Shown {
   fn text(self) -> Text {
@@ -55,6 +56,7 @@ pub Invalid is Shown {
       :nothing_to_combine => "a combination needs at least one wait"
       :deadline_is_nan => "the deadline isn't a number"
       :not_a_percent(value) => "a percentile has to be at least 0 and below 100, and {value} isn't"
+      :not_an_elapsed_time(value) => "an elapsed time is finite and at least 0, and {value} isn't"
     }
   }
 }
@@ -77,6 +79,14 @@ pub fn check_chance(chance: Fraction) fails Invalid {
   if chance.is_negative() or chance.numerator.compare(chance.denominator) > 0 {
     fail :not_a_chance(chance)
   }
+}
+
+pub fn check_percent(percent: F64) fails Invalid {
+  if not (0.0 <= percent < 100.0) { fail :not_a_percent(percent) }
+}
+
+pub fn check_elapsed(elapsed: F64) fails Invalid {
+  if not (0.0 <= elapsed <= F64.max_value()) { fail :not_an_elapsed_time(elapsed) }
 }
 
 // Returns a number that should be above 0, unless it has overflowed or lost digits to underflow.

@@ -6,4 +6,6 @@ test "a refusal says what was wrong, and where" {
   expect "{Invalid.unknown_stage("dail")}" == `no stage is named "dail"`
   expect "{Invalid.branches_exceed_one("dial")}"
     == `the chances after stage "dial" add up to more than 1`
+  expect "{Invalid.not_an_elapsed_time(-1.5)}"
+    == "an elapsed time is finite and at least 0, and -1.5 isn't"
 }

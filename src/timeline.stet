@@ -5,8 +5,9 @@ import ./chain { Chain }
 import ./fallible { Fallible }
 import ./ladder { Ladder }
 import ./poisson
-import ./problem { BeyondFloats, Invalid, checked_float }
+import ./problem { BeyondFloats, Invalid, check_percent, checked_float }
 import ./rates { Rates }
+import ./running
 import ./ticker { Chances, Ticker }
 
 // This keeps well clear of the chances that are dropped as negligible, which could move a
@@ -23,6 +24,12 @@ pub type Timeline {
 
 pub fn Timeline.new(chain: Chain) -> Timeline {
   Timeline.of_ticker(Ticker(Rates.of(chain), ends: 1))
+}
+
+// Its times count from the `elapsed` time, and its chances are among the runs that last that long.
+pub fn Timeline.of_time_left(chain: Chain, elapsed: F64) -> Timeline {
+  if elapsed == 0.0 { return Timeline(chain) }
+  Timeline.of_ticker(Ticker(running.rest_of(chain, elapsed), ends: 1))
 }
 
 pub fn Timeline.of_task(task: Fallible) -> Timeline {
@@ -48,7 +55,7 @@ pub fn Timeline.at(edit self, deadline: F64) -> Chances {
 
 // Returns the time by which the chance of having finished is `percent` in 100.
 pub fn Timeline.percentile(edit self, percent: F64) -> F64 {
-  if not (0.0 <= percent < 100.0) { fail Invalid.not_a_percent(percent) }
+  check_percent(percent)
   if percent == 0.0 { return 0.0 }
   if percent < least_percent { fail BeyondFloats {} }
 

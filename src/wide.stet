@@ -45,6 +45,18 @@ pub Wide is Arithmetic {
   }
 }
 
+// Returns this finite number times 2^shift.
+pub fn Wide.from_float(number: F64, shift: Int = 0) -> Wide {
+  (digits, power) = number.frexp()
+  bits = power + shift
+  rescaled(digits.ldexp(bits % scale_bits), bits / scale_bits)
+}
+
+// Takes away a share from 0 to 1. Multiplying by 1 - share would lose a tiny share's digits.
+pub inline fn Wide.without_share(self, share: F64) -> Wide {
+  rescaled(@digits - @digits * share, @scale)
+}
+
 // Returns 0 if the other number is as large. This isn't part of Arithmetic, since digits can
 // cancel.
 pub fn Wide.minus(self, other: Wide) -> Wide {

@@ -31,6 +31,14 @@ test "arithmetic agrees with fractions, far beyond a float's range" (
   }
 }
 
+test "any float can be widened, shifted and have a share taken away" (shift: Power) {
+  power = each(-1074, -1022, -257, 0, 256, 1022)
+  wide = Wide.from_float((3.0).ldexp(power), shift)
+  expect is_close(wide, number(21, power + shift))
+  expect is_close(wide.without_share(0.75), number(21, power + shift - 2))
+  expect is_close(wide.without_share(1.0), Fraction(0))
+}
+
 test "numbers on either side of a change of scale add up" {
   (x, y) = (number(7, each(-257, -256, 255, 256)), number(9, each(-257, -256, 255, 256)))
   expect is_close(Wide.from_fraction(x).plus(Wide.from_fraction(y)), x.add(y))

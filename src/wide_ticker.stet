@@ -1,0 +1,54 @@
+// A Ticker whose chances never underflow, and are never dropped. The runs that last the longest
+// can come from a stage whose chance was once far too small for a float, even beside the others'.
+
+import ./arithmetic { Arithmetic }
+import ./pace { Pace }
+import ./poisson
+import ./rates { Rates, Term }
+import ./wide { Wide }
+
+pub type WideTicker { pace: Pace }
+
+pub fn WideTicker.new(rates: Rates<Wide>) -> WideTicker {
+  WideTicker { pace: Pace(rates, ends: 1) }
+}
+
+// Returns how many ticks are expected in this time.
+pub fn WideTicker.ticks_in(self, time: F64) -> Wide {
+  Wide.from_float(time).times(Wide.from_float(@pace.rate))
+}
+
+// Returns the state after the time in which `mean` ticks are expected. Its chances are in the right
+// proportions, but don't add up to 1.
+pub fn WideTicker.advance(self, start: [Term<Wide>], mean: Wide) -> List<Wide> {
+  var state = List.filled(@pace.leaving.size, Wide.whole(0)), scratch = copy state
+  var weight = Wide.whole(1)
+
+  // By Horner's rule, the runs that get more ticks join sooner. No count is too unlikely to matter
+  // for being low, since those are the runs that are still going.
+  for ticks in reverse 0..=@most_ticks(mean) {
+    for entry in start {
+      state[entry.stage] = state[entry.stage].plus(entry.value.times(weight))
+    }
+
+    if ticks == 0 { break }
+
+    @tick(state, edit scratch)
+    swap(edit state, edit scratch)
+    weight = weight.times(Wide.whole(ticks)).over(mean)
+  }
+
+  state
+}
+
+// Returns a count of ticks that a run is all but sure not to pass while it's still going.
+fn WideTicker.most_ticks(self, mean: Wide) -> Int { poisson.most(mean.to_float()) }
+
+// Sets `after` to the state one tick on from `before`.
+fn WideTicker.tick(self, before: [Wide], edit after: [Wide]) {
+  for stage, arrivals in @pace.arrivals {
+    var chance = before[stage].without_share(@pace.leaving[stage])
+    for from in arrivals { chance = chance.plus(before[from.stage].times(from.value)) }
+    after[stage] = chance
+  }
+}
