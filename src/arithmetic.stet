@@ -23,3 +23,9 @@ pub fn total<T: Arithmetic>(numbers: [T]) -> T {
   for number in numbers { sum = sum.plus(number) }
   sum
 }
+
+// Returns each number's share of their total.
+pub fn shares_of<T: Arithmetic>(numbers: [T]) -> List<T> {
+  whole = total(numbers)
+  numbers.map(number => number.over(whole))
+}

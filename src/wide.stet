@@ -52,6 +52,12 @@ pub fn Wide.from_float(number: F64, shift: Int = 0) -> Wide {
   rescaled(digits.ldexp(bits % scale_bits), bits / scale_bits)
 }
 
+// Returns digits that are 0 or from 0.5 to 1, and the power of two that they stand beside.
+pub fn Wide.frexp(self) -> (F64, Int) {
+  (digits, power) = @digits.frexp()
+  (digits, power + @scale * scale_bits)
+}
+
 // Takes away a share from 0 to 1. Multiplying by 1 - share would lose a tiny share's digits.
 pub inline fn Wide.without_share(self, share: F64) -> Wide {
   rescaled(@digits - @digits * share, @scale)

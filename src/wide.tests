@@ -35,6 +35,7 @@ test "any float can be widened, shifted and have a share taken away" (shift: Pow
   power = each(-1074, -1022, -257, 0, 256, 1022)
   wide = Wide.from_float((3.0).ldexp(power), shift)
   expect is_close(wide, number(21, power + shift))
+  expect wide.frexp() == (0.75, power + shift + 2)
   expect is_close(wide.without_share(0.75), number(21, power + shift - 2))
   expect is_close(wide.without_share(1.0), Fraction(0))
 }

@@ -13,6 +13,16 @@ pub fn WideTicker.new(rates: Rates<Wide>) -> WideTicker {
   WideTicker { pace: Pace(rates, ends: 1) }
 }
 
+pub fn WideTicker.stage_count(self) -> Size { @pace.leaving.size - 1 }
+
+// Returns how many ticks cost about as much as a ladder does. Its first rung takes some 170 ticks
+// from each stage, and the others go by the cube of the stages.
+pub fn WideTicker.ticks_worth_taking(self) -> F64 {
+  stages = F64(@stage_count())
+  tick_cost = F64(@pace.arrivals.sum(arrivals => arrivals.size + 1))
+  170.0 * stages + 2.0 * stages.powi(3) / tick_cost
+}
+
 // Returns how many ticks are expected in this time.
 pub fn WideTicker.ticks_in(self, time: F64) -> Wide {
   Wide.from_float(time).times(Wide.from_float(@pace.rate))

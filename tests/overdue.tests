@@ -1,7 +1,11 @@
 // The time left for runs so late that their chance is too small for a float.
-import waiting { Branch, Fraction, Stage, Wait, erlang, exponential, network, race }
+import waiting {
+  Branch, Fraction, Stage, erlang, exponential, network, race, retry, sequence, task,
+  with_fallbacks,
+}
 
-import ./model { Drawn, agree, power_of_ten }
+import ./model { Drawn, agree, float, power_of_ten }
+import ./recipe { every_kind }
 
 // A row of stages of rate 1 is in each stage with the chance of that many events, given that there
 // have been too few to finish.
@@ -18,7 +22,8 @@ fn chance_for_row(stages: Int, further: F64, elapsed: F64) -> F64 {
 }
 
 test "a row of stages follows its formula, however late it is" {
-  (stages, elapsed) = (each(1, 2, 30), each(700.0, 745.0, 5_000.0))
+  (stages, elapsed) =
+    (each(1, 2, 30), each(700.0, 745.0, 5_000.0, 1e6, 1e13, 1e18, F64.max_value()))
   found = erlang(stages, Fraction(1)).chance_within(1.5, elapsed)
   expect agree(found, chance_for_row(stages, 1.5, elapsed), 12)
 }
@@ -48,4 +53,41 @@ test "a rival that has all but surely won by now says nothing about a wait's sta
   lasting = wait.chance_after(10.01) / wait.chance_after(10.0) * (-1.0).exp()
   expect raced.chance_after(10.0) == 0.0
   expect agree(raced.chance_within(0.01, elapsed: 10.0), 1.0 - lasting, 11)
+}
+
+test "a loop that has run for ages ends at its slowest rate" {
+  // The rate r solves (1 - r)^2 = 1/4.
+  wait = retry(erlang(2, Fraction(1)), Fraction(1, 4))
+  expect agree(wait.percentile_left(50.0, each(100.0, 1e4, 1e17, 1e300)), 2.0 * (2.0).ln(), 12)
+}
+
+test "a wait of any kind that has run for ages has a time left with no memory" {
+  for wait in every_kind() {
+    half = wait.percentile_left(50.0, elapsed: 1e20)
+    expect agree(wait.chance_within(2.0 * half, elapsed: 1e200), 0.75, 12)
+  }
+}
+
+test "a very fast stage doesn't blur a slow row after it" {
+  wait = sequence([exponential(power_of_ten(each(15, 40, 70))), erlang(3, Fraction(1))])
+  elapsed = each(0.5, 30.0, 1e3, 1e9, 1e300)
+  expect agree(wait.chance_within(1.5, elapsed), chance_for_row(3, 1.5, elapsed), 11)
+}
+
+test "a loop that's almost never left has as long left as it ever had" {
+  wait = retry(erlang(3, Fraction(3)), Fraction(1).sub(power_of_ten(-30)))
+  expect agree(wait.percentile_left(50.0, each(10.0, 1e30, 1e34, 1e300)), 1e30 * (2.0).ln(), 11)
+}
+
+test "the ticks in the elapsed time may be too many for a float" {
+  power = each(100, 300)
+  wait = erlang(2, power_of_ten(power))
+  expected = (2.0).ln() * float(power_of_ten(-power))
+  expect agree(wait.percentile_left(50.0, F64.max_value()), expected, 12)
+}
+
+test "a slow stage that can't be reached has no part in the time left" {
+  sure = task(retry(erlang(2, Fraction(1)), Fraction(1, 4)), Fraction(0))
+  wait = with_fallbacks([sure, task(exponential(Fraction(1, 1000)), Fraction(0))]).duration()
+  expect agree(wait.percentile_left(50.0, each(100.0, 1e6, 1e300)), 2.0 * (2.0).ln(), 12)
 }

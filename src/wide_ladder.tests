@@ -1,0 +1,23 @@
+import ./chain { erlang }
+import ./concurrent { parallel }
+import ./fraction { Fraction }
+import ./rates { Rates }
+import ./serial { retry }
+
+type Small = Int where 1 <= it <= 4
+
+test "the ladder agrees with going tick by tick, even on chances too small for a float" (
+  stages: Small,
+  rate: Small,
+  time: u8,
+) {
+  looping = retry(erlang(stages, Fraction(rate)), Fraction(2, 3), none)
+  ticker = WideTicker(Rates.of(parallel([looping, erlang(2, Fraction(5))])))
+  start: List<Term<Wide>> = [Term { stage: 0, value: Wide.whole(1) }]
+  mean = ticker.ticks_in(F64(time) * 1.1 + 0.01)
+
+  climbed = advance(ticker, start, mean)
+  for stage, ticked in shares_of(ticker.advance(start, mean)) {
+    expect climbed[stage].over(ticked).to_float().is_near(1.0, 1e-11)
+  }
+}
