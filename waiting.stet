@@ -18,6 +18,7 @@ import ./src/problem {
 }
 import ./src/rates { Rates }
 import ./src/ratio { sum }
+import ./src/running
 import ./src/serial
 import ./src/solver
 import ./src/timeline { Timeline }
@@ -359,7 +360,7 @@ pub fn Wait.chance_within(self, further: F64, elapsed: F64) -> F64 fails Invalid
   if further <= 0.0 { return 0.0 }
   if further == F64.infinity() { return 1.0 }
 
-  var timeline = Timeline.of_time_left(@chain, elapsed)
+  var timeline = running.time_left(@chain, elapsed)
   timeline.at(further).finished
 }
 
@@ -370,7 +371,7 @@ pub fn Wait.percentile_left(self, percent: F64, elapsed: F64) -> F64 fails Inval
   check_percent(percent)
   if percent == 0.0 { return 0.0 }
 
-  var timeline = Timeline.of_time_left(@chain, elapsed)
+  var timeline = running.time_left(@chain, elapsed)
   timeline.percentile(percent)
 }
 

@@ -7,7 +7,7 @@ import ./ticker { Chances, Ticker, boost }
 
 // Over many more ticks than this, the chances that are dropped as negligible could add up to a
 // wrong answer, even though they're boosted.
-const most_ticks = 1e80
+pub const most_ticks = 1e80
 
 // `rungs[k]` has a row for each stage: the state that it leads to in the time of 2^k ticks. The
 // chances of each state here add up to `boost`, and not to 1.
@@ -17,13 +17,14 @@ pub fn Ladder.new() -> Ladder { Ladder { rungs: [] } }
 
 // Returns the chances at the time when `mean` ticks are expected.
 pub fn Ladder.after_ticks(edit self, ticker: Ticker, mean: F64) -> Chances fails BeyondFloats {
-  chances = @climb_for(ticker, min(mean, most_ticks))
+  chances = ticker.chances(@climb_for(ticker, min(mean, most_ticks)))
   if mean > most_ticks and chances.waiting >= negligible { fail BeyondFloats {} }
   chances
 }
 
-// Takes the fraction of a tick directly, and then a rung for each bit of the whole ticks.
-fn Ladder.climb_for(edit self, ticker: Ticker, mean: F64) -> Chances {
+// Returns the state at that time. It takes the fraction of a tick directly, and then a rung for
+// each bit of the whole ticks.
+pub fn Ladder.climb_for(edit self, ticker: Ticker, mean: F64) -> List<F64> {
   var left = mean.floor(), level = 0
   var state = ticker.advance(ticker.start.map(chance => chance * boost), mean - left)
   while left > 0.0 {
@@ -31,7 +32,7 @@ fn Ladder.climb_for(edit self, ticker: Ticker, mean: F64) -> Chances {
 
     // Every run is over within this rung's time, so any more time would change nothing.
     if @rungs[level].all(row => ticker.chances(row).waiting == 0.0) {
-      return ticker.chances(climb(state, @rungs[level]))
+      return climb(state, @rungs[level])
     }
 
     if left.floor_mod(2.0) == 1.0 { state = climb(state, @rungs[level]) }
@@ -39,7 +40,7 @@ fn Ladder.climb_for(edit self, ticker: Ticker, mean: F64) -> Chances {
     level += 1
   }
 
-  ticker.chances(state)
+  state
 }
 
 fn Ladder.add_rung(edit self, ticker: Ticker) {

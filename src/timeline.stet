@@ -3,16 +3,19 @@
 
 import ./chain { Chain }
 import ./fallible { Fallible }
-import ./ladder { Ladder }
+import ./ladder { Ladder, most_ticks }
 import ./poisson
 import ./problem { BeyondFloats, Invalid, check_percent, checked_float }
 import ./rates { Rates }
-import ./running
 import ./ticker { Chances, Ticker }
+import ./wide { Wide }
 
 // This keeps well clear of the chances that are dropped as negligible, which could move a
 // percentile.
 const least_percent = 1e-200
+
+// Beside a chance of still running that's at least this, they're too small to change a time left.
+const least_waiting = 1e-15
 
 pub type Timeline {
   ticker: Ticker,
@@ -26,12 +29,6 @@ pub fn Timeline.new(chain: Chain) -> Timeline {
   Timeline.of_ticker(Ticker(Rates.of(chain), ends: 1))
 }
 
-// Its times count from the `elapsed` time, and its chances are among the runs that last that long.
-pub fn Timeline.of_time_left(chain: Chain, elapsed: F64) -> Timeline {
-  if elapsed == 0.0 { return Timeline(chain) }
-  Timeline.of_ticker(Ticker(running.rest_of(chain, elapsed), ends: 1))
-}
-
 pub fn Timeline.of_task(task: Fallible) -> Timeline {
   Timeline.of_ticker(Ticker(task.rates_with_two_ends(), ends: 2))
 }
@@ -43,6 +40,22 @@ fn Timeline.of_ticker(take ticker: Ticker) -> Timeline {
     scratch: ticker.start,
     ticker,
   }
+}
+
+// Begins a wait again, with the same moves and another start. The ladder's rungs don't depend on
+// the start, so they're kept.
+pub fn Timeline.restart(edit self, rates: Rates<Wide>) {
+  ladder = replace(edit @ladder, Ladder())
+  self = Timeline.of_ticker(Ticker(rates, ends: 1))
+  @ladder = ladder
+}
+
+// Returns the state at a time that's worth a ladder, or none if too few runs last that long for
+// floats to be sure of their stages.
+pub fn Timeline.state_at(edit self, time: F64) -> List<F64>? {
+  mean = time * @ticker.rate
+  if mean > most_ticks or @after_ticks(mean).waiting < least_waiting { return none }
+  @ladder.climb_for(@ticker, mean)
 }
 
 // A task's deadline mustn't be infinite, since it takes the solver to say how a task ends.

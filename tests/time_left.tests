@@ -3,7 +3,7 @@ import waiting {
   repeat_up_to, retry, sequence, task, with_timeout,
 }
 
-import ./model { agree, float, power_of_ten }
+import ./model { Drawn, agree, float, power_of_ten }
 import ./recipe { Recipe, every_kind }
 
 type Tenths = Int where 1 <= it <= 999
@@ -125,4 +125,30 @@ test "a tiny chance of finishing soon keeps its digits" {
   chance = 1e-150 * elapsed / (1.0 + elapsed)
   expect agree(two_stages().chance_within(1e-150, elapsed), chance, 12)
   expect agree(two_stages().percentile_left(100.0 * chance, elapsed), 1e-150, 12)
+}
+
+test "a very fast part beside a wait changes none of its time left" (
+  drawn: Drawn,
+  elapsed: Tenths,
+) {
+  wait = drawn.wait()
+  time = float(wait.mean()) * F64(elapsed) / 10.0
+  both = parallel([wait, erlang(2, power_of_ten(15))])
+  expect agree(both.chance_within(0.3, time), wait.chance_within(0.3, time), 11)
+  expect agree(both.percentile_left(99.0, time), wait.percentile_left(99.0, time), 11)
+}
+
+test "a tiny chance of finishing soon keeps its digits when rates are far apart" {
+  // However rare the slow route is, a run is on it, and in its last stage with a chance of 1e-100.
+  rare = power_of_ten(each(-1, -14, -16, -250, -400))
+  wait = network(
+    [Branch { to: "fast", chance: Fraction(1).sub(rare) }, Branch { to: "slow", chance: rare }],
+    [
+      Stage { name: "fast", rate: power_of_ten(9) },
+      Stage { name: "slow", rate: power_of_ten(-100), next: [Branch { to: "last" }] },
+      Stage { name: "last", rate: power_of_ten(-175) },
+    ],
+  )
+
+  expect agree(wait.chance_within(1.0, elapsed: 1.0), 1.5e-275, 11)
 }
