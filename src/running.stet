@@ -23,7 +23,7 @@ pub fn time_left(chain: Chain, elapsed: F64) -> Timeline {
     chain.start.map(entry => Term { stage: entry.stage, value: Wide.from_fraction(entry.chance) })
 
   // A wide ladder is several times slower than the timeline's own, so it's the last resort.
-  state = if mean.to_float() <= ticker.ticks_worth_taking() {
+  state = if ticker.ticks_needed(mean) <= ticker.ticks_worth_taking() {
     ticker.advance(start, mean)
   } else if timeline.state_at(elapsed) is some(chances) {
     chances.map(chance => Wide.from_float(chance))

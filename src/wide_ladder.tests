@@ -16,8 +16,9 @@ test "the ladder agrees with going tick by tick, even on chances too small for a
   start: List<Term<Wide>> = [Term { stage: 0, value: Wide.whole(1) }]
   mean = ticker.ticks_in(F64(time) * 1.1 + 0.01)
 
-  climbed = advance(ticker, start, mean)
-  for stage, ticked in shares_of(ticker.advance(start, mean)) {
+  stage_count = ticker.stage_count()
+  climbed = shares_of(advance(ticker, start, mean)[..stage_count])
+  for stage, ticked in shares_of(ticker.advance(start, mean)[..stage_count]) {
     expect climbed[stage].over(ticked).to_float().is_near(1.0, 1e-11)
   }
 }

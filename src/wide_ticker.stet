@@ -7,10 +7,25 @@ import ./poisson
 import ./rates { Rates, Term }
 import ./wide { Wide }
 
-pub type WideTicker { pace: Pace }
+// A stage that's this close to the fastest only differs from it by rounding.
+const least_idle_chance = 1e-15
+
+pub type WideTicker {
+  pace: Pace,
+
+  // The highest chance that a tick leaves a run no further on. If there's a loop, it's 1.
+  idle_chance: F64,
+}
 
 pub fn WideTicker.new(rates: Rates<Wide>) -> WideTicker {
-  WideTicker { pace: Pace(rates, ends: 1) }
+  var pace = Pace(rates, ends: 1), idle_chance = 0.0
+  for stage in 0..rates.moves.size {
+    if 1.0 - pace.leaving[stage] < least_idle_chance { pace.leaving[stage] = 1.0 }
+    is_in_loop = pace.arrivals[stage].any(from => from.stage > stage)
+    idle_chance = max(idle_chance, if is_in_loop { 1.0 } else { 1.0 - pace.leaving[stage] })
+  }
+
+  WideTicker { pace, idle_chance }
 }
 
 pub fn WideTicker.stage_count(self) -> Size { @pace.leaving.size - 1 }
@@ -29,7 +44,8 @@ pub fn WideTicker.ticks_in(self, time: F64) -> Wide {
 }
 
 // Returns the state after the time in which `mean` ticks are expected. Its chances are in the right
-// proportions, but don't add up to 1.
+// proportions, but don't add up to 1. If `mean` is above the number of stages, the chance of having
+// finished may fall short.
 pub fn WideTicker.advance(self, start: [Term<Wide>], mean: Wide) -> List<Wide> {
   var state = List.filled(@pace.leaving.size, Wide.whole(0)), scratch = copy state
   var weight = Wide.whole(1)
@@ -51,8 +67,24 @@ pub fn WideTicker.advance(self, start: [Term<Wide>], mean: Wide) -> List<Wide> {
   state
 }
 
+// Returns about how many ticks `advance` takes. A run that's still going can only have moved on
+// fewer times than there are stages, and its other ticks were idle.
+pub fn WideTicker.ticks_needed(self, mean: Wide) -> F64 {
+  min(mean.to_float(), F64(@stage_count()) + @idle_ticks(mean))
+}
+
 // Returns a count of ticks that a run is all but sure not to pass while it's still going.
-fn WideTicker.most_ticks(self, mean: Wide) -> Int { poisson.most(mean.to_float()) }
+fn WideTicker.most_ticks(self, mean: Wide) -> Int {
+  if @ticks_needed(mean) < mean.to_float() {
+    @stage_count() + poisson.most(@idle_ticks(mean))
+  } else {
+    poisson.most(mean.to_float())
+  }
+}
+
+fn WideTicker.idle_ticks(self, mean: Wide) -> F64 {
+  mean.times(Wide.from_float(@idle_chance)).to_float()
+}
 
 // Sets `after` to the state one tick on from `before`.
 fn WideTicker.tick(self, before: [Wide], edit after: [Wide]) {

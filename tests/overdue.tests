@@ -91,3 +91,36 @@ test "a slow stage that can't be reached has no part in the time left" {
   wait = with_fallbacks([sure, task(exponential(Fraction(1, 1000)), Fraction(0))]).duration()
   expect agree(wait.percentile_left(50.0, each(100.0, 1e6, 1e300)), 2.0 * (2.0).ln(), 12)
 }
+
+test "a long row is answered in time, however late it is" {
+  elapsed = each(1e5, 1e300)
+  found = erlang(2_000, Fraction(1)).chance_within(2.0, elapsed)
+  expect agree(found, chance_for_row(2_000, 2.0, elapsed), 11)
+}
+
+test "a long row beside a slow rival is answered in time" {
+  // By now the rival is in its slower stage.
+  rival = sequence([exponential(Fraction(2, 1_000)), exponential(Fraction(1, 1_000))])
+  raced = race([erlang(1_000, Fraction(1)), rival])
+  lasting = (1.0 - chance_for_row(1_000, 2.0, 1e6)) * (-0.002).exp()
+  expect agree(raced.chance_within(2.0, elapsed: 1e6), 1.0 - lasting, 11)
+}
+
+test "rates that only differ by rounding are answered in time too" {
+  // Each stage's rate of 1 is split among three ways out, whose floats add up to a little less.
+  stages = List.filled_by(2_000, i => Stage {
+    name: "{i}",
+    rate: Fraction(1),
+    next: if i < 1_998 {
+      [
+        Branch { to: "{i + 1}", chance: Fraction(7, 10) },
+        Branch { to: "{i + 2}", chance: Fraction(2, 10) },
+      ]
+    } else {
+      []
+    },
+  })
+
+  wait = network([Branch { to: "0" }], stages)
+  expect agree(wait.percentile_left(50.0, elapsed: 1e300), (2.0).ln(), 12)
+}
