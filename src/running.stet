@@ -22,8 +22,10 @@ pub fn time_left(chain: Chain, elapsed: F64) -> Timeline {
   start =
     chain.start.map(entry => Term { stage: entry.stage, value: Wide.from_fraction(entry.chance) })
 
-  // A wide ladder is several times slower than the timeline's own, so it's the last resort.
-  state = if ticker.ticks_needed(mean) <= ticker.ticks_worth_taking() {
+  // These ways go from the cheapest to the dearest.
+  state = if steady_state(ticker, start, mean) is some(steady) {
+    steady
+  } else if ticker.ticks_needed(mean) <= ticker.ticks_worth_taking() {
     ticker.advance(start, mean)
   } else if timeline.state_at(elapsed) is some(chances) {
     chances.map(chance => Wide.from_float(chance))
@@ -33,4 +35,18 @@ pub fn time_left(chain: Chain, elapsed: F64) -> Timeline {
 
   timeline.restart(Rates { ..rates, start: shares_of(state[..chain.size()]) })
   timeline
+}
+
+// Looks for an earlier time after which nothing changes, as when every run that's left is in the
+// one slowest stage. If there's none, that has added up to a third to the work.
+fn steady_state(ticker: WideTicker, start: [Term<Wide>], mean: Wide) -> List<Wide>? {
+  most_ticks = min(ticker.ticks_needed(mean), ticker.ticks_worth_taking()) / 4.0
+  var earlier = Wide.whole(ticker.stage_count())
+  while ticker.ticks_needed(earlier) <= most_ticks {
+    state = ticker.advance(start, earlier)
+    if ticker.is_steady(state) { return state }
+    earlier = earlier.times(Wide.whole(4))
+  }
+
+  none
 }

@@ -1,14 +1,20 @@
 // A Ticker whose chances never underflow, and are never dropped. The runs that last the longest
 // can come from a stage whose chance was once far too small for a float, even beside the others'.
 
-import ./arithmetic { Arithmetic }
+import ./arithmetic { Arithmetic, shares_of }
 import ./pace { Pace }
-import ./poisson
+import ./poisson { negligible }
 import ./rates { Rates, Term }
 import ./wide { Wide }
 
 // A stage that's this close to the fastest only differs from it by rounding.
 const least_idle_chance = 1e-15
+
+// How far the rate of finishing may yet change in a steady state, as a share of that rate.
+const steady_error = 1e-12
+
+// If a tick ends fewer of the runs than this, rounding could hide such a change.
+const least_steady_ending = 1e-3
 
 pub type WideTicker {
   pace: Pace,
@@ -84,6 +90,38 @@ fn WideTicker.most_ticks(self, mean: Wide) -> Int {
 
 fn WideTicker.idle_ticks(self, mean: Wide) -> F64 {
   mean.times(Wide.from_float(@idle_chance)).to_float()
+}
+
+// Whether more time would leave the running stages' chances in these proportions, since a tick
+// takes the same share of each.
+pub fn WideTicker.is_steady(self, state: [Wide]) -> Bool {
+  zero = Wide.whole(0)
+  finish = @stage_count()
+  all = shares_of(state[..finish]) + [zero]
+
+  // Stages that have died away may shrink faster, so long as the others don't depend on them.
+  likely = all.map(chance => if chance.to_float() < negligible { zero } else { chance })
+
+  var all_after = copy all, likely_after = copy likely
+  @tick(all, edit all_after)
+  @tick(likely, edit likely_after)
+
+  ending = all_after[finish].to_float()
+  if ending < least_steady_ending { return false }
+
+  (least, most) = (1.0 - ending - ending * steady_error, 1.0 - ending + ending * steady_error)
+  for stage in 0..finish {
+    if all_after[stage] != zero
+        and (all[stage] == zero or all_after[stage].over(all[stage]).to_float() > most) {
+      return false
+    }
+
+    if likely[stage] != zero and likely_after[stage].over(likely[stage]).to_float() < least {
+      return false
+    }
+  }
+
+  true
 }
 
 // Sets `after` to the state one tick on from `before`.

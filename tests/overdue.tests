@@ -1,6 +1,6 @@
 // The time left for runs so late that their chance is too small for a float.
 import waiting {
-  Branch, Fraction, Stage, erlang, exponential, network, race, retry, sequence, task,
+  Branch, Fraction, Stage, erlang, exponential, network, parallel, race, retry, sequence, task,
   with_fallbacks,
 }
 
@@ -123,4 +123,10 @@ test "rates that only differ by rounding are answered in time too" {
 
   wait = network([Branch { to: "0" }], stages)
   expect agree(wait.percentile_left(50.0, elapsed: 1e300), (2.0).ln(), 12)
+}
+
+test "a long row with one slowest stage is answered in time, however late it is" {
+  (row, slowest) = (erlang(1_000, Fraction(4)), exponential(Fraction(1)))
+  wait = if each(true, false) { sequence([row, slowest]) } else { parallel([row, slowest]) }
+  expect agree(wait.percentile_left(50.0, each(1e5, 1e300)), (2.0).ln(), 12)
 }
