@@ -355,6 +355,12 @@ pub fn Wait.percentiles(self, percents: [F64]) -> List<F64> fails Invalid | Beyo
 // Returns the chance of finishing within a `further` time, for a wait that's still running after
 // the `elapsed` time.
 pub fn Wait.chance_within(self, further: F64, elapsed: F64) -> F64 fails Invalid | BeyondFloats {
+  spec is_valid = elapsed.is_finite() and elapsed >= 0.0 and not further.is_nan()
+
+  claim (fails Invalid(_)) == not is_valid
+  claim if is_valid and further <= 0.0 { succeeds and result == 0.0 }
+  claim if is_valid and further == F64.infinity() { succeeds and result == 1.0 }
+
   check_elapsed(elapsed)
   if further.is_nan() { fail Invalid.deadline_is_nan }
   if further <= 0.0 { return 0.0 }
@@ -367,6 +373,11 @@ pub fn Wait.chance_within(self, further: F64, elapsed: F64) -> F64 fails Invalid
 // Returns the further time within which `percent` of the runs finish, of those that are still going
 // after the `elapsed` time. So 50.0 gives the median time left.
 pub fn Wait.percentile_left(self, percent: F64, elapsed: F64) -> F64 fails Invalid | BeyondFloats {
+  spec is_valid = elapsed.is_finite() and elapsed >= 0.0 and 0.0 <= percent < 100.0
+
+  claim (fails Invalid(_)) == not is_valid
+  claim if is_valid and percent == 0.0 { succeeds and result == 0.0 }
+
   check_elapsed(elapsed)
   check_percent(percent)
   if percent == 0.0 { return 0.0 }
