@@ -33,6 +33,17 @@ fn check_floats(name: Str, wait: Wait) {
     time <= wait.float_mean() + 2.0 * wait.float_variance().sqrt(),
   )
   check("{name} finishes by its percentile", wait.chance_by(time).is_near(0.8, 1e-9))
+
+  // Half of the last fifth is a tenth.
+  left = wait.percentile_left(50.0, elapsed: time)
+  check("{name} has one time left", wait.chance_after(time + left).is_near(0.1, 1e-9))
+  check("{name} finishes in its time left", wait.chance_within(left, time).is_near(0.5, 1e-9))
+}
+
+// After ages, all that's left of a wait is its slowest stage.
+fn check_overdue(name: Str, wait: Wait, slowest_rate: F64) {
+  left = wait.percentile_left(50.0, elapsed: F64.max_value())
+  check("{name} ends at its slowest rate", (left * slowest_rate).is_near((2.0).ln(), 1e-9))
 }
 
 fn check_all(name: Str, wait: Wait) {
@@ -80,6 +91,8 @@ fn main() {
   check_all("a race", race(pair))
   check_all("a retry of parallel steps", retry(parallel(pair), Fraction(1, 5)))
   check_floats("parallel retries", parallel(pair.map(part => retry(part, Fraction(1, 5)))))
+  check_overdue("a step", step(100, 1), 100.0)
+  check_overdue("a sequence", sequence([parallel(pair), step(2, 2)]), 0.5)
 
   check("the ring's mean is exact", ring(10_000).mean() == Fraction(20_000))
   chances = waiting.win_chances(pair)
