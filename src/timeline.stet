@@ -14,7 +14,7 @@ import ./wide { Wide }
 // percentile.
 const least_percent = 1e-200
 
-// Beside a chance of still running that's at least this, they're too small to change a time left.
+// If the chance of still running is at least this, those dropped chances can't change a time left.
 const least_waiting = 1e-15
 
 pub type Timeline {
