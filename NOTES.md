@@ -1,7 +1,7 @@
 # Notes
 
 ## Open questions about the spec
-None.
+- **Should a large job that's absurdly late be answered slowly, or refused?** Any finite elapsed time is valid, and should cost about what a deadline does. Those clash once the chance of still running is too small for a float, since a deadline stops there and the time left can't. For now it's always answered. With thousands of stages that can take minutes or hours (README.md has the times), where refusing it as beyond floats would be quick.
 
 ## Rules that must always hold
 1. The mean of a sequence is exactly the sum of its means. No exact answer is ever rounded.
@@ -30,7 +30,7 @@ None.
 - A deadline of 0 or less is never met, and NaN is refused. A wait always meets an infinite one, and for a task it gives the overall chances.
 - A percentile is given out of 100. The 0th is 0, the 100th is refused as invalid, and one between 0 and 1e-200 is refused as beyond floats.
 - Any finite elapsed time from 0 up is valid, even if the chance of lasting that long is too small for a float. Any other is refused as invalid, before the rest of the question is looked at.
-- A further time and a percentile of the time left follow the rules for a deadline and a percentile.
+- A further time and a percentile of the time left follow the rules for a deadline and a percentile. But a further time of 0 or less, an infinite one and the 0th percentile are answered even for a wait whose rates no float can hold.
 - A moment or a percentile that's too small for a float is refused.
 - A task's stages count even if they can never be reached, and its duration has them all. The duration of one outcome has just the stages that such a run can be in, and is invalid if that outcome has no chance.
 - A task that's made from a wait has that wait's stages, and takes no limit of its own.

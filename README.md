@@ -17,6 +17,7 @@ fn main() {
   Console.print(job.float_mean().to_fixed(1))  // 19.9
   Console.print(job.chance_by(30.0).to_fixed(2))  // 0.94
   Console.print(job.percentile(95.0).to_fixed(1))  // 30.8
+  Console.print(job.percentile_left(50.0, elapsed: 25.0).to_fixed(1))  // 3.3
   Console.print(waiting.float_win_chances([build, docs])[0].to_fixed(2))  // 0.30
 }
 ```
@@ -47,13 +48,17 @@ The lists can have any number of waits, and the pause is optional. Parts are ind
 | Who wins a race | `win_chances([a, b])` | `float_win_chances([a, b])` |
 | The chance of meeting or missing a deadline | | `chance_by(t)`, `chances_by(ts)`, `chance_after(t)` |
 | The time by which 95% have finished | | `percentile(95.0)`, `percentiles(ps)` |
+| For a job that's still running, the chance of finishing within a further time | | `chance_within(t, elapsed: e)` |
+| The further time within which 95% of those finish | | `percentile_left(95.0, elapsed: e)` |
+
+The last two count only the runs that haven't finished after the elapsed time, and count time from then on. Any finite elapsed time from 0 up will do, and with 0 they're `chance_by` and `percentile`. For a task, ask its `duration()`.
 
 | A call fails with | If |
 |-|-|
 | `Trapped { stage }` | The wait might never finish, or a task that can never succeed is repeated with no cap. |
 | `TooManyStages { needed, limit }` | It would have more than 10,000 stages. Pass `stage_limit` for another limit. |
-| `Invalid` | An argument means nothing, such as a negative rate, an unknown stage or an outcome that has no chance. |
-| `BeyondFloats` | A float can't hold the answer or the fastest rate, or a deadline or a percentile is some 1e80 times as long as the fastest stage, and the wait may not be over by then. |
+| `Invalid` | An argument means nothing, such as a negative rate or elapsed time, an unknown stage or an outcome that has no chance. |
+| `BeyondFloats` | A float can't hold the answer or the fastest rate, or a deadline, a further time or a percentile is some 1e80 times as long as the fastest stage, and the wait may not be over by then. |
 
 ## Tasks
 
@@ -122,7 +127,7 @@ Float answers are tested to between 8 and 13 digits, and a tiny chance keeps its
 
 Where the curve is level to within rounding, a percentile may be anywhere on the level part. That happens when you ask for the 95th, say, and exactly 5% of waits take a far longer route.
 
-Most questions about 10,000 stages take between a few milliseconds and a few seconds. The limit counts stages and not work, and these cost more:
+Most questions about 10,000 stages take between a few milliseconds and a few seconds. One about the time left takes up to about twice as long as a deadline or a percentile does for the whole time, elapsed and left. The limit counts stages and not work, and these cost more:
 
 - **Exact answers with thousands of digits.** The variance of two retried steps in parallel takes 1 s at 650 stages and 45 s at 2,500. In floats it takes 0.1 s at 9,500. The mean of up to 2,000 attempts takes 4 s if the failure chance has 15 digits.
 - **A task's `chance` and `duration_given`,** which are exact answers too, even if you only ask the wait for floats. For a step of 50 ± 40 with a timer of 140 ± 2 (9,800 stages), each takes 25 s. With a loop inside the timeout, they can take minutes. `float_chance` and `chance_by` take under a second on both.
@@ -130,6 +135,9 @@ Most questions about 10,000 stages take between a few milliseconds and a few sec
 - **Deadlines and percentiles that are long beside the fastest stage.** The work is the lesser of stages × fastest rate × deadline and the cube of the stages.
   - With rates a billion apart, 300 stages take 0.5 s, 1,000 take 9 s and 300 MB, and 2,000 take a minute and 1.3 GB. Ten thousand would take hours and over 30 GB, so leave out a step that's too short to matter.
   - A loop is followed until the deadline, or until its chance of still running is below 1e-300. For a retried step of 10,000 stages, a deadline of five means takes 6 s, and a very distant one takes 10 minutes.
+- **The time left for a job that's absurdly late,** with a chance below 1e-15 of lasting so long. It's still answered, even if that chance is too small for a float, but the wait has to be followed on where a deadline would stop.
+  - That ends early if the runs settle, as they do in a single slowest stage. Near 10,000 stages and at the largest elapsed times, one step takes 3 s, two in parallel 0.5 s, and two retried ones in parallel 30 s.
+  - With a long loop, or several equally slow stages beside faster ones, the work goes on growing as it does for a long deadline. For two such steps in a row, a thousand means take 0.6 s at 500 stages, 9 s at 2,000 and 2 minutes at 10,000. A billion means take 1 s at 500 and a minute at 2,000, and would take hours at 10,000.
 - **A network with many start stages,** after one with many ways to finish, since each pair of those is linked. A `retry` of a network that has both is solved in the cube of their number: with 500, the mean takes 0.5 s in floats and 15 s exactly.
 
 ## What's proved
@@ -160,6 +168,11 @@ Most questions about 10,000 stages take between a few milliseconds and a few sec
 - A task has the number of stages in the table, and so does its duration. If its other arguments are valid, a combination is refused just when that's over the limit, and a call that's refused hasn't begun to build. The duration of one outcome has no more stages. For that and for `repeat`, the count is checked on every call.
 - A `repeat` is refused as trapped, and a `duration_given` as invalid, just if a search of the stages finds no way to the outcome. The search is only tested.
 
+**The time left.**
+
+- A question is refused as invalid just if its elapsed time is negative, infinite or NaN, its further time is NaN, or its percent is NaN, below 0 or at least 100.
+- Otherwise a further time of 0 or less has a chance of 0, an infinite one has a chance of 1, and the 0th percentile is 0. All other answers are only tested.
+
 **Fractions.** Adding, subtracting, multiplying, dividing, comparing and rounding up are exact. That a canceled factor leaves no remainder is checked on every call.
 
 These cover the calls that return or are refused. The package isn't proved free of panics.
@@ -170,6 +183,7 @@ These cover the calls that return or are refused. The package isn't proved free 
 - That a network is built as it's described, that it's only refused as trapped if it is, and that the stage named is in the trap itself. These are compared with plain models, on every way to link three stages and on random networks of up to eight.
 - The moments of races, parallel waits and retries, and that the chances of winning add up to 1, against formulas and identities.
 - Deadlines, percentiles and all other float answers, against formulas and the exact answers, with rates from 1e-330 to 1e330.
+- The time left, against formulas for elapsed times up to the largest float, and against the deadlines of waits of every kind. With no time elapsed, it's compared with the wait's own answers.
 - All of a task's chances, times and deadlines, and when a repeat is trapped. These are compared with a plain version, on each way of building inside each other way and on random nestings. Which stage is named is tested on examples.
 - That a task's mean is exactly the means of its outcomes, weighted by their chances, on the same tasks and on some at the stage limit.
 - That each call's limit is 10,000 by default, and the sizes that a refusal reports.
