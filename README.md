@@ -150,22 +150,22 @@ Most questions about 10,000 stages take between a few milliseconds and a few sec
 
 **Finishing.**
 
-- Every wait's start chances add up to exactly 1, and each of its stages has a path to the finish. For a network that you describe, a `repeat` and a `duration_given`, the paths are checked on every call, and for everything else they follow from how the wait is built.
-- A `retry` is refused as trapped just if it always fails. If the attempt begins with a network that you described, the stage that's named is one that the network can begin in.
+- Every wait finishes, and every task ends: its start chances add up to exactly 1, and each of its stages has a path to the end.
+- A `retry` is refused as trapped just if it always fails. If the attempt begins with a network that you described, the stage that's named is one that the network can begin in. If the network reached the attempt by way of a task, the name is only tested.
 
 **The stage limit.**
 
-- No call returns a wait with more stages than its limit.
-- No wait has more ways to begin than it has stages. For a network that you describe, a `repeat` and a `duration_given`, that's checked on every call.
-- A step, a row of stages, a sequence, a race, a parallel wait or a retry has the number of stages in the table. If its other arguments are valid, it's refused just when that's over the limit, and a call that's refused hasn't begun to build.
-- `win_chances` and `float_win_chances` are refused just when their race would be, and before it's built.
+- No call returns a wait or a task with more stages than its limit.
+- Each call in the two "To build" tables, apart from `network`, gives the number of stages shown there. Unless it's invalid or trapped, it's refused just when that's over its limit, and before it begins to build.
 - A network is refused for its size just when it describes more stages than the limit, and before it's built.
+- `win_chances` and `float_win_chances` are refused just when their race would be, and before it's built.
+- A task's `duration` has as many stages as the task, and its `duration_given` has no more.
+- A wait's list of start stages is never longer than its list of stages, so the limit covers that too.
 
 **Tasks.**
 
-- Every task ends: each of its stages has a path to the end, and each way to end is shared between success and failure by a chance from 0 to 1. For `repeat` and `duration_given`, the paths are checked on every call.
+- Every run of a task ends in success or in failure.
 - A task's two exact chances add up to 1. That's because the chance of failure is worked out as what's left, so it doesn't show that either is right.
-- A task has the number of stages in the table, and so does its duration. If its other arguments are valid, a combination is refused just when that's over the limit, and a call that's refused hasn't begun to build. The duration of one outcome has no more stages. For that and for `repeat`, the count is checked on every call.
 - A `repeat` is refused as trapped, and a `duration_given` as invalid, just if a search of the stages finds no way to the outcome. The search is only tested.
 
 **The time left.**
@@ -173,9 +173,12 @@ Most questions about 10,000 stages take between a few milliseconds and a few sec
 - A question is refused as invalid just if its elapsed time is negative, infinite or NaN, its further time is NaN, or its percent is NaN, below 0 or at least 100.
 - Otherwise a further time of 0 or less has a chance of 0, an infinite one has a chance of 1, and the 0th percentile is 0. All other answers are only tested.
 
-**Fractions.** Adding, subtracting, multiplying, dividing, comparing and rounding up are exact. That a canceled factor leaves no remainder is checked on every call.
+**Fractions.** `add`, `sub`, `mul`, `div`, `compare` and `ceil` are exact. That `==` finds equal fractions equal is only tested, as is converting to and from floats.
 
-These cover the calls that return or are refused. The package isn't proved free of panics.
+**Where the proofs stop.** They cover the calls that return or are refused, and the package isn't proved free of panics. Two things above hold because they're checked on every call, with a panic if the check fails:
+
+- The paths and the counts of stages for a `network`, a `repeat` and a `duration_given`.
+- That canceling a fraction's common factor leaves no remainder.
 
 ## What's only tested
 
@@ -188,5 +191,5 @@ These cover the calls that return or are refused. The package isn't proved free 
 - That a task's mean is exactly the means of its outcomes, weighted by their chances, on the same tasks and on some at the stage limit.
 - That each call's limit is 10,000 by default, and the sizes that a refusal reports.
 - That hubs, trees and a short loop beside a long one are solved without linking every stage to every other.
-- That fractions are in lowest terms.
+- That fractions are in lowest terms, which `==` relies on.
 - What the examples above and the demos print, which scripts in test/ check.
