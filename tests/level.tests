@@ -1,8 +1,9 @@
 // Percentiles on a stretch where the curve is level, or nearly so. A narrow step that's retried has
 // one between each attempt and the next.
-import waiting { BeyondFloats, Fraction, Wait, retry }
+import math
+import waiting { BeyondFloats, Fraction, Wait, erlang, retry }
 
-import ./model { agree }
+import ./model { agree, float }
 
 fn retried(spread: Int, failure: Fraction) -> Wait {
   retry(waiting.step(Fraction(100), Fraction(spread)), failure)
@@ -47,4 +48,87 @@ test "a percentile on a stretch that's only nearly level is answered" {
   wait = retried(10, Fraction(1, 20))
   expect wait.percentile(95.0).to_fixed(4) == "151.0421"
   expect wait.percentile_left(95.0, elapsed: 20.0).to_fixed(4) == "131.0421"
+}
+
+type Root = Int where 1 <= it <= 20
+type Twentieths = Int where 1 <= it <= 19
+type Attempts = Int where 1 <= it <= 2
+type Side = Int where -1 <= it <= 1
+type Digits = Int where 3 <= it <= 15
+type Quarters = Int where 0 <= it <= 3
+
+// A row of root^2 stages of rate 1 is retried. The percent is the chance of needing no more than
+// this many attempts, or is just to one side of that. Some of the first attempt may have elapsed.
+data Question {
+  root: Root,
+  failure: Twentieths,
+  attempts: Attempts,
+  side: Side,
+  digits: Digits,
+  elapsed: Quarters,
+}
+
+fn Question.stages(self) -> Int { @root * @root }
+
+fn Question.elapsed_time(self) -> F64 { F64(@stages() * @elapsed) / 4.0 }
+
+fn Question.percent(self) -> F64 {
+  100.0
+    - F64(100 * @failure.pow(@attempts)) / F64((20).pow(@attempts))
+    + F64(@side) * (10.0).powi(-@digits)
+}
+
+fn Question.answer(self) -> F64 {
+  wait = retry(erlang(@stages(), Fraction(1)), Fraction(@failure, 20))
+  if @elapsed == 0 { return wait.percentile(@percent()) }
+  wait.percentile_left(@percent(), @elapsed_time())
+}
+
+// Returns the chance of still running at this time, less the `level`. Stages end as the events of a
+// Poisson process do, and the level is taken away exactly, so no digits are lost where they're
+// close.
+fn Question.running_above(self, level: Fraction, time: F64) -> F64 {
+  var running = Fraction(1), weight = 0.0, terms = List<F64>()
+  for events in 0..(2.0 * time + 200.0).to_int_clamped(0, 1 << 20) {
+    if events % @stages() == 0 {
+      weight = float(running.sub(level))
+      running = running.mul(Fraction(@failure, 20))
+    }
+
+    terms.push(weight * (F64(events) * time.ln() - time - F64(events + 1).ln_gamma()).exp())
+  }
+
+  math.sum(terms)
+}
+
+// This is above 0 before the true percentile of the time left, and below 0 after it.
+fn Question.shortfall(self, further: F64) -> F64 {
+  percent = Fraction.from_float(@percent()) else panic("it's finite")
+  level = Fraction(1).sub(percent.div(Fraction(100)))
+  ended = if @elapsed == 0 { 0.0 } else { -@running_above(Fraction(1), @elapsed_time()) }
+  @running_above(level, @elapsed_time() + further) + float(level) * ended
+}
+
+fn Question.true_answer(self) -> F64 {
+  var early = 0.0, late = F64((@attempts + 1) * @stages() + 10)
+  for _ in 0..30 {
+    middle = (early + late) / 2.0
+    if @shortfall(middle) > 0.0 { early = middle } else { late = middle }
+  }
+
+  late
+}
+
+test "a percentile is right to one part in a million, or else the curve is level there" (
+  question: Question,
+) {
+  found = question.answer() catch BeyondFloats(_) {
+    time = question.true_answer()
+    expect question.shortfall(time * (1.0 - 1e-6)) < 1e-11
+      or question.shortfall(time * (1.0 + 1e-6)) > -1e-11
+    return
+  }
+
+  expect question.shortfall(found / (1.0 + 1e-6)) > 0.0
+  expect question.shortfall(found / (1.0 - 1e-6)) < 0.0
 }
