@@ -9,11 +9,10 @@
 3. Every wait that I'm given finishes, and every task ends. A network or a repeat that might not is refused, and the stage that's named really is trapped.
 4. No wait or task has more stages than the limit. A combination that would is refused before it's built, and one that fits is never refused for its size.
 5. Somebody wins every race: the entrants' chances add up to exactly 1.
-6. The chance of meeting a deadline is between 0 and 1, and agrees with the percentiles. So it is for the time left. If floats can't hold an answer, I'm told so, and never given a wrong one. There are two exceptions:
-   - **Level stretches.** A percentile may be anywhere on a stretch where the curve is level to within rounding. For `retry_up_to(2, exponential(1), 1/20, pause: erlang(100, 1/10))`, the 95th comes out as 53, and is really over 125. The chance by either time is 0.95 to 16 digits.
-   - **Tiny chances.** One that's too small for a float (below about 1e-308) loses its digits or comes out as 0, and so may a deadline's chance below about 1e-280.
+6. The chance of meeting a deadline is between 0 and 1, and agrees with the percentiles. So it is for the time left. If floats can't hold an answer, I'm told so, and never given a wrong one. The one exception is that a chance that's too small for a float (below about 1e-308) loses its digits or comes out as 0, and so may a deadline's chance below about 1e-280.
 7. Every task succeeds or fails. Its two chances add up to exactly 1, and its mean duration is exactly the means of its outcomes, weighted by those chances.
 8. With no time elapsed, the answers about the time left are the wait's own chance by a deadline and its own percentile.
+9. A percentile that I'm given, of a wait or of its time left, is right to one part in a million. If floats can't find it, I'm told so.
 
 ## Other rules
 - The stage limit is 10,000, and a call that takes a `stage_limit` can be given another.
@@ -28,7 +27,7 @@
 - All the stages that a network describes count toward the limit, even those that are then dropped.
 - A spread of 0 is refused, since no number of stages gives a fixed time.
 - A deadline of 0 or less is never met, and NaN is refused. A wait always meets an infinite one, and for a task it gives the overall chances.
-- A percentile is given out of 100. The 0th is 0, the 100th is refused as invalid, and one between 0 and 1e-200 is refused as beyond floats.
+- A percentile is given out of 100. The 0th is 0, the 100th is refused as invalid, and one between 0 and 1e-200 is refused as beyond floats. The percent is taken to be exactly the float that's given.
 - Any finite elapsed time from 0 up is valid, even if the chance of lasting that long is too small for a float. Any other is refused as invalid, before the rest of the question is looked at.
 - A further time and a percentile of the time left follow the rules for a deadline and a percentile. But a further time of 0 or less, an infinite one and the 0th percentile are answered even for a wait whose rates no float can hold.
 - A moment or a percentile that's too small for a float is refused.

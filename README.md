@@ -58,7 +58,7 @@ The last two count only the runs that haven't finished after the elapsed time, a
 | `Trapped { stage }` | The wait might never finish, or a task that can never succeed is repeated with no cap. |
 | `TooManyStages { needed, limit }` | It would have more than 10,000 stages. Pass `stage_limit` for another limit. |
 | `Invalid` | An argument means nothing, such as a negative rate or elapsed time, an unknown stage or an outcome that has no chance. |
-| `BeyondFloats` | A float can't hold the answer or the fastest rate, or a deadline, a further time or a percentile is some 1e80 times as long as the fastest stage, and the wait may not be over by then. |
+| `BeyondFloats` | A float can't hold the answer or the fastest rate, or a deadline, a further time or a percentile is some 1e80 times as long as the fastest stage, and the wait may not be over by then. Or a percentile is on a [level stretch](#level-stretches). |
 
 ## Tasks
 
@@ -125,7 +125,15 @@ Halving the spread takes four times the stages, and leaves about a quarter of th
 
 Float answers are tested to between 8 and 13 digits, and a tiny chance keeps its digits down to about 1e-280. A task's `float_chance` keeps them for as long as a float can, and takes about as long as a wait's `float_mean`. Its deadlines take about as long as a wait's. A variance has the fewest: 8 at 10,000 stages, and only 4 if you raise the limit to a million.
 
-Where the curve is level to within rounding, a percentile may be anywhere on the level part. That happens when you ask for the 95th, say, and exactly 5% of waits take a far longer route.
+### Level stretches
+
+A percentile, of a wait or of its time left, is within one part in a million of the true time, or else it's refused as `BeyondFloats`. A list of percentiles is refused if any of them is.
+
+The rule is that one part in a million less time, and one part more, each have to move the chance by more than rounding could. Rounding is taken to be 1e-12 of the chance of having finished or of still running, whichever is smaller. It's a little more for a long time: up to 1e-15 for each time that the fastest stage would fit into it.
+
+So a percentile is refused when you ask for the 95th, say, and exactly 5% of waits take a far longer route. A step of 100 ± 2 that's retried with a failure chance of 1/20 is like that, since next to no runs end between 115 and 180. In its place, ask for a percentile on either side, or for the chance by a deadline. Here `percentiles([94.9, 95.1])` gives 106.3 and 194.3, and `chance_by(125.0)` gives 0.95.
+
+### Time and memory
 
 Most questions about 10,000 stages take between a few milliseconds and a few seconds. One about the time left takes up to about twice as long as a deadline or a percentile does for the whole time, elapsed and left. The limit counts stages and not work, and these cost more:
 
@@ -186,6 +194,7 @@ Most questions about 10,000 stages take between a few milliseconds and a few sec
 - That a network is built as it's described, that it's only refused as trapped if it is, and that the stage named is in the trap itself. These are compared with plain models, on every way to link three stages and on random networks of up to eight.
 - The moments of races, parallel waits and retries, and that the chances of winning add up to 1, against formulas and identities.
 - Deadlines, percentiles and all other float answers, against formulas and the exact answers, with rates from 1e-330 to 1e330.
+- That a percentile is right to one part in a million, and is only refused as level where it is, against a formula for retried rows of stages. The allowance for rounding comes from measurements, and isn't a proved bound.
 - The time left, against formulas for elapsed times up to the largest float, and against the deadlines of waits of every kind. With no time elapsed, it's compared with the wait's own answers.
 - All of a task's chances, times and deadlines, and when a repeat is trapped. These are compared with a plain version, on each way of building inside each other way and on random nestings. Which stage is named is tested on examples.
 - That a task's mean is exactly the means of its outcomes, weighted by their chances, on the same tasks and on some at the stage limit.

@@ -341,12 +341,13 @@ pub fn Wait.chance_after(self, deadline: F64) -> F64 fails Invalid | BeyondFloat
 }
 
 // Returns the time by which `percent` of such waits have finished, so 50.0 gives the median. It has
-// to be at least 0 and below 100, since no time is certain to be enough.
+// to be at least 0 and below 100, since no time is certain to be enough. The time is right to one
+// part in a million, and is refused where the curve is too level for that.
 pub fn Wait.percentile(self, percent: F64) -> F64 fails Invalid | BeyondFloats {
   @percentiles([percent])[0]
 }
 
-// The same for several percentiles, in any order, which share their work.
+// The same for several percentiles, in any order, which share their work. It's refused if any is.
 pub fn Wait.percentiles(self, percents: [F64]) -> List<F64> fails Invalid | BeyondFloats {
   var timeline = Timeline(@chain)
   percents.map(percent => timeline.percentile(percent))

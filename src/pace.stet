@@ -1,6 +1,6 @@
 // What one tick does to a chain, on a clock that runs as fast as its fastest stage.
 
-import ./arithmetic { Arithmetic, total }
+import ./arithmetic { Arithmetic }
 import ./problem { checked_float }
 import ./rates { Rates, Term }
 import ./wide { Wide }
@@ -15,7 +15,7 @@ pub data Pace {
 pub fn Pace.new(rates: Rates<Wide>, ends: Size) -> Pace {
   stage_count = rates.moves.size
   moves = List.filled_by(stage_count, from => rates.moves[from].filter(move => move.stage != from))
-  speeds = moves.map(row => total(row.map(move => move.value)))
+  speeds = moves.map(row => speed_of(row))
   fastest = speeds.max_by(speed => speed.to_float()) else panic("a chain has a stage")
 
   var arrivals = List.filled(stage_count + ends, List<Term<Wide>>())
@@ -30,4 +30,12 @@ pub fn Pace.new(rates: Rates<Wide>, ends: Size) -> Pace {
     leaving: speeds.map(speed => speed.over(fastest).to_float()) + List.filled(ends, 0.0),
     arrivals,
   }
+}
+
+// Adds up the rates by halves. One by one, a hub's would be off by thousands of roundings, and a
+// loop through it would gain or lose that much each time around.
+fn speed_of(moves: [Term<Wide>]) -> Wide {
+  if moves.size == 1 { return moves[0].value }
+  half = moves.size / 2
+  speed_of(moves[..half]).plus(speed_of(moves[half..]))
 }

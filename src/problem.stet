@@ -20,12 +20,13 @@ pub Trapped is Shown {
   }
 }
 
-// The answer, or a number on the way to it, is too large or too small for a float.
+// The answer, or a number on the way to it, is too large or too small for a float. Or a percentile
+// is where the curve is so level that rounding hides it.
 pub data BeyondFloats {}
 
 pub BeyondFloats is Shown {
   fn text(self) -> Text {
-    "the answer needs numbers that are too large or too small for a float"
+    "the answer needs numbers that are too large, too small or too close together for floats"
   }
 }
 

@@ -23,7 +23,10 @@ pub fn time_left(chain: Chain, elapsed: F64) -> Timeline {
     chain.start.map(entry => Term { stage: entry.stage, value: Wide.from_fraction(entry.chance) })
 
   // These ways go from the cheapest to the dearest.
-  state = if steady_state(ticker, start, mean) is some(steady) {
+  var ticks = min(ticker.ticks_needed(mean), ticker.ticks_worth_taking())
+  state = if steady_state(ticker, start, most_ticks: ticks / 4.0) is some(steady) {
+    // It's checked as it stands, so the rounding on the way to it doesn't count.
+    ticks = 0.0
     steady
   } else if ticker.ticks_needed(mean) <= ticker.ticks_worth_taking() {
     ticker.advance(start, mean)
@@ -33,14 +36,13 @@ pub fn time_left(chain: Chain, elapsed: F64) -> Timeline {
     wide_ladder.advance(ticker, start, mean)
   }
 
-  timeline.restart(Rates { ..rates, start: shares_of(state[..chain.size()]) })
+  timeline.restart(Rates { ..rates, start: shares_of(state[..chain.size()]) }, ticks)
   timeline
 }
 
 // Looks for an earlier time after which nothing changes, as when every run that's left is in the
 // one slowest stage. If there's none, that has added up to a third to the work.
-fn steady_state(ticker: WideTicker, start: [Term<Wide>], mean: Wide) -> List<Wide>? {
-  most_ticks = min(ticker.ticks_needed(mean), ticker.ticks_worth_taking()) / 4.0
+fn steady_state(ticker: WideTicker, start: [Term<Wide>], most_ticks: F64) -> List<Wide>? {
   var earlier = Wide.whole(ticker.stage_count())
   while ticker.ticks_needed(earlier) <= most_ticks {
     state = ticker.advance(start, earlier)

@@ -14,6 +14,14 @@ import ./wide { Wide }
 // percentile.
 const least_percent = 1e-200
 
+// A percentile is within this share of the true time, or else it's refused.
+const percentile_error = 1e-6
+
+// Rounding is taken to move a chance by no more than these shares of it: one to begin with, and one
+// for each tick that's taken singly. A ladder's rounding doesn't grow with its ticks.
+const least_rounding = 1e-12
+const rounding_per_tick = 1e-15
+
 // If the chance of still running is at least this, those dropped chances can't change a time left.
 const least_waiting = 1e-15
 
@@ -23,6 +31,7 @@ pub type Timeline {
   state: List<F64>,        // The state after the last of those.
   scratch: List<F64>,
   ladder: Ladder = Ladder(),
+  earlier_ticks: F64 = 0.0,  // About how many ticks it took to work out the start.
 }
 
 pub fn Timeline.new(chain: Chain) -> Timeline {
@@ -44,10 +53,11 @@ fn Timeline.of_ticker(take ticker: Ticker) -> Timeline {
 
 // Begins a wait again, with the same moves and another start. The ladder's rungs don't depend on
 // the start, so they're kept.
-pub fn Timeline.restart(edit self, rates: Rates<Wide>) {
+pub fn Timeline.restart(edit self, rates: Rates<Wide>, earlier_ticks: F64) {
   ladder = replace(edit @ladder, Ladder())
   self = Timeline.of_ticker(Ticker(rates, ends: 1))
   @ladder = ladder
+  @earlier_ticks = earlier_ticks
 }
 
 // Returns the state at a time that's worth a ladder, or none if too few runs last that long for
@@ -74,28 +84,35 @@ pub fn Timeline.percentile(edit self, percent: F64) -> F64 {
 
   // The steps are small, since each tick that's past the answer is wasted work.
   var early = 0.0, late = 1.0
-  while not has_reached(@after_ticks(late), percent) { (early, late) = (late, late * 1.25) }
+  while @excess(late, percent) < 0.0 { (early, late) = (late, late * 1.25) }
 
   // Positive floats are in the order of their bits, so this finds an answer of any size.
   var low = early.bits(), high = late.bits()
   while high - low > 1 {
     middle = low + (high - low) / 2
-    if has_reached(@after_ticks(F64.from_bits(middle)), percent) {
-      high = middle
-    } else {
-      low = middle
-    }
+    if @excess(F64.from_bits(middle), percent) >= 0.0 { high = middle } else { low = middle }
   }
 
-  checked_float(F64.from_bits(high) / @ticker.rate)
+  // Where the curve is level, that may be where rounding crossed the percent. The true time is only
+  // sure to lie between two that are on either side of it by more than rounding.
+  found = F64.from_bits(high)
+  rounding = least_rounding + rounding_per_tick * (@earlier_ticks + min(found, F64(@history.size)))
+  if @excess(found / (1.0 + percentile_error), percent) >= -rounding
+      or @excess(found * (1.0 + percentile_error), percent) <= rounding {
+    fail BeyondFloats {}
+  }
+
+  checked_float(found / @ticker.rate)
 }
 
-// It compares the smaller of the two chances, since that has more digits.
-fn has_reached(chances: Chances, percent: F64) -> Bool {
+// Returns how far past the percent the wait is when `mean` ticks are expected, which is below 0 if
+// it falls short. That's a share of the smaller of the two chances, since that has more digits.
+fn Timeline.excess(edit self, mean: F64, percent: F64) -> F64 {
+  chances = @after_ticks(mean)
   if percent <= 50.0 {
-    chances.finished >= percent / 100.0
+    chances.finished / (percent / 100.0) - 1.0
   } else {
-    chances.waiting <= (100.0 - percent) / 100.0
+    1.0 - chances.waiting / ((100.0 - percent) / 100.0)
   }
 }
 

@@ -1,9 +1,11 @@
 // Percentiles on a stretch where the curve is level, or nearly so. A narrow step that's retried has
 // one between each attempt and the next.
 import math
-import waiting { BeyondFloats, Fraction, Wait, erlang, retry }
+import waiting {
+  BeyondFloats, Branch, Fraction, Stage, Wait, erlang, network, retry, retry_up_to, sequence,
+}
 
-import ./model { agree, float }
+import ./model { agree, float, power_of_ten }
 
 fn retried(spread: Int, failure: Fraction) -> Wait {
   retry(waiting.step(Fraction(100), Fraction(spread)), failure)
@@ -48,6 +50,40 @@ test "a percentile on a stretch that's only nearly level is answered" {
   wait = retried(10, Fraction(1, 20))
   expect wait.percentile(95.0).to_fixed(4) == "151.0421"
   expect wait.percentile_left(95.0, elapsed: 20.0).to_fixed(4) == "131.0421"
+}
+
+test "a list of percentiles is refused if any of them is" {
+  wait = retried(5, Fraction(1, 20))
+  expect wait.percentiles([50.0, 94.9, 95.1]) succeeds
+  expect wait.percentiles([50.0, 95.0, 95.1]) fails BeyondFloats {}
+}
+
+// One run in twenty takes a pause that's some 1e12 times as long as an attempt.
+test "a level stretch is refused when rates are far apart too, and its ends are answered" {
+  pause = erlang(20, Fraction(1, 100_000_000_000))
+  wait = retry_up_to(2, erlang(2, Fraction(1)), Fraction(1, 20), pause)
+  expect wait.percentile(95.0) fails BeyondFloats {}
+  expect wait.percentile_left(95.0, elapsed: 1e-9) fails BeyondFloats {}
+  expect agree(wait.percentile(47.5), erlang(2, Fraction(1)).percentile(50.0), 11)
+  expect agree(wait.percentile(97.5), pause.percentile(50.0), 11)
+}
+
+test "a loop through a hub doesn't move a level by more than a percentile allows for" {
+  set_time_limit(120s)
+  spokes = List.filled_by(9_000, i => Stage {
+    name: "{i}",
+    rate: Fraction(1),
+    next: [Branch { to: "hub" }],
+  })
+
+  next = spokes.map(spoke => Branch { to: spoke.name, chance: Fraction(999, 1_000 * spokes.size) })
+  looping =
+    network([Branch { to: "hub" }], spokes + [Stage { name: "hub", rate: Fraction(1), next }])
+
+  // Half of the runs go through the loop, and then all but stop.
+  pause = sequence([looping, erlang(1, power_of_ten(-30))])
+  wait = retry_up_to(2, erlang(1, Fraction(1)), Fraction(1, 2), pause)
+  expect agree(wait.chance_after(200.0), 0.5, 12)
 }
 
 type Root = Int where 1 <= it <= 20
