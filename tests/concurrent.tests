@@ -1,6 +1,6 @@
 import waiting {
-  Fraction, Invalid, TooManyStages, erlang, exponential, float_win_chances, parallel, race, retry,
-  win_chances,
+  Fraction, Invalid, TooManyStages, Wait, erlang, exponential, float_win_chances, parallel, race,
+  retry, step, win_chances,
 }
 
 import ./model { Drawn }
@@ -94,4 +94,18 @@ test "races and parallel waits keep to the stage limit" {
 test "a combination that could never be built is refused with its true size" {
   message = "{race(List.filled(30, erlang(10, Fraction(1)))).stage_count()}" catch e { "{e}" }
   expect message == "1{"0".repeat(30)} stages are needed, and stage_limit is 10000"
+}
+
+// Their rates share few factors, so the sum of them all has thousands of digits.
+fn machines(count: Size) -> List<Wait> {
+  List.filled_by(count, i => exponential(Fraction(1, 1_000_000 + i)))
+}
+
+test "a job races its 2,000 machines in time, wherever it's listed" {
+  set_time_limit(60s)
+  var entrants = machines(2_000)
+  place = each(0, 1_000, 2_000)
+  entrants.insert(place, step(Fraction(100), Fraction(1)))
+  expect float_win_chances(entrants)[place].to_fixed(6) == "0.818896"
+  expect race(entrants).float_mean().to_fixed(5) == "90.64255"
 }
