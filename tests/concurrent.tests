@@ -3,7 +3,7 @@ import waiting {
   retry, step, win_chances,
 }
 
-import ./model { Drawn }
+import ./model { Drawn, agree }
 
 type Small = Int where 1 <= it <= 6
 
@@ -108,4 +108,28 @@ test "a job races its 2,000 machines in time, wherever it's listed" {
   entrants.insert(place, step(Fraction(100), Fraction(1)))
   expect float_win_chances(entrants)[place].to_fixed(6) == "0.818896"
   expect race(entrants).float_mean().to_fixed(5) == "90.64255"
+}
+
+type Place = Int where 0 <= it <= 1_000
+
+// This has the usual limit on its time, which a race that's rebuilt for each machine is far over.
+test "large entrants can be anywhere in a crowd, at little cost" (first: Place, second: Place) {
+  (a, b) = (erlang(50, Fraction(1)), erlang(100, Fraction(3)))
+  var entrants = machines(1_000)
+  crowd = race(entrants)
+  entrants.insert(first, a)
+  entrants.insert(second, b)
+  expect agree(race(entrants).float_mean(), race([crowd, race([a, b])]).float_mean(), 12)
+}
+
+type Length = Int where 1 <= it <= 3
+type Rows = List<(Length, Small)> where 1 <= it.size <= 5
+
+test "each entrant has its own chance, however single stages and rows are mixed" (rows: Rows) {
+  entrants = rows.map(((stages, rate)) => erlang(stages, Fraction(rate)))
+  chances = win_chances(entrants)
+  for i, entrant in entrants {
+    rivals = entrants[..i] + entrants[i + 1..]
+    if not rivals.is_empty() { expect chances[i] == win_chances([entrant, race(rivals)])[0] }
+  }
 }
