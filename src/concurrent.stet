@@ -12,12 +12,51 @@ import ./ways { moved, total_of_joined, total_of_moved, total_weight }
 pub fn race(entrants: [read Chain]) -> Chain {
   require entrants.size > 0
 
-  claim result.size() == product(entrants.map(entrant => entrant.size()))
+  claim result.size() == product(sizes(entrants))
 
-  var combined: Chain = copy entrants[0]
-  for index in 1..entrants.size { combined = first_of(combined, entrants[index]) }
+  ordered = singles_first(entrants)
+  var combined: Chain = copy ordered[0]
+  for index in 1..ordered.size {
+    invariant combined.size() == product(sizes(ordered)[..index])
+
+    combined = first_of(combined, ordered[index])
+  }
 
   combined
+}
+
+// Each entrant rebuilds all of the race so far. So those with one stage go first, and each of the
+// others at least doubles it. That changes no stage's number, since their width is 1.
+fn singles_first(entrants: [read Chain]) -> List<read Chain> {
+  claim result.size == entrants.size
+  claim product(sizes(result)) == product(sizes(entrants))
+
+  var singles = List<read Chain>(), others = List<read Chain>()
+  for done, entrant in entrants {
+    invariant singles.size + others.size == done
+    invariant every single in singles { single.size() == 1 }
+    invariant product(sizes(others)) == product(sizes(entrants)[..done])
+
+    if entrant.size() == 1 { singles.push(entrant) } else { others.push(entrant) }
+  }
+
+  proof ones_change_no_product(sizes(singles), sizes(others))
+  prove sizes(singles + others) == sizes(singles) + sizes(others)
+  singles + others
+}
+
+spec fn sizes(chains: [read Chain]) -> [Int] { chains.map(chain => chain.size()) }
+
+proof fn ones_change_no_product(ones: [Int], factors: [Int]) {
+  require every one in ones { one == 1 }
+
+  claim product(ones + factors) == product(factors)
+
+  if factors.size > 0 {
+    ones_change_no_product(ones, factors[..factors.size - 1])
+  } else if ones.size > 0 {
+    ones_change_no_product(ones[..ones.size - 1], factors)
+  }
 }
 
 // Returns the wait for the last of the parts to finish. Having finished is one more state for each
