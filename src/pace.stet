@@ -35,7 +35,11 @@ pub fn Pace.new(rates: Rates<Wide>, ends: Size) -> Pace {
 // Adds up the rates by halves. One by one, a hub's would be off by thousands of roundings, and a
 // loop through it would gain or lose that much each time around.
 fn speed_of(moves: [Term<Wide>]) -> Wide {
+  require moves.size > 0
+
   if moves.size == 1 { return moves[0].value }
   half = moves.size / 2
+
+  // allow(may-not-terminate): each call has half as many moves.
   speed_of(moves[..half]).plus(speed_of(moves[half..]))
 }
