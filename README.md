@@ -140,7 +140,7 @@ Most questions about 10,000 stages take between a few milliseconds and a few sec
 - **Exact answers with thousands of digits.** The variance of two retried steps in parallel takes 1 s at 650 stages and 45 s at 2,500. In floats it takes 0.1 s at 9,500. The mean of up to 2,000 attempts takes 4 s if the failure chance has 15 digits.
 - **A task's `chance` and `duration_given`,** which are exact answers too, even if you only ask the wait for floats. For a step of 50 ± 40 with a timer of 140 ± 2 (9,800 stages), each takes 25 s. With a loop inside the timeout, they can take minutes. `float_chance` and `chance_by` take under a second on both.
 - **Many loops side by side,** even in floats. The mean of a race of eleven retried steps (2,048 stages) takes 10 s, and that grows with the cube of the stages.
-- **Deadlines and percentiles that are long beside the fastest stage.** The work is the lesser of stages × fastest rate × deadline and the cube of the stages.
+- **Deadlines and percentiles that are long beside the fastest stage.** The work is the lesser of stages × fastest rate × deadline and the cube of the stages. Stages that no run can enter are left out of that, though they count toward the limit.
   - With rates a billion apart, 300 stages take 0.5 s, 1,000 take 9 s and 300 MB, and 2,000 take a minute and 1.3 GB. Ten thousand would take hours and over 30 GB, so leave out a step that's too short to matter.
   - A loop is followed until the deadline, or until its chance of still running is below 1e-300. For a retried step of 10,000 stages, a deadline of five means takes 6 s, and a very distant one takes 10 minutes.
 - **The time left for a job that's absurdly late,** with a chance below 1e-15 of lasting so long. It's still answered, even if that chance is too small for a float, but the wait has to be followed on where a deadline would stop.
@@ -198,6 +198,7 @@ Most questions about 10,000 stages take between a few milliseconds and a few sec
 - The time left, against formulas for elapsed times up to the largest float, and against the deadlines of waits of every kind. With no time elapsed, it's compared with the wait's own answers.
 - All of a task's chances, times and deadlines, and when a repeat is trapped. These are compared with a plain version, on each way of building inside each other way and on random nestings. Which stage is named is tested on examples.
 - That a task's mean is exactly the means of its outcomes, weighted by their chances, on the same tasks and on some at the stage limit.
+- That stages that can't be entered change no deadline, percentile or time left and add little to their cost, and that the order of a race's entrants makes little difference to its cost.
 - That each call's limit is 10,000 by default, and the sizes that a refusal reports.
 - That hubs, trees and a short loop beside a long one are solved without linking every stage to every other.
 - That fractions are in lowest terms, which `==` relies on.

@@ -195,7 +195,14 @@ pub fn Fallible.float_chances(self) -> Split<Wide> {
 }
 
 fn Fallible.time_in_stages<T: Arithmetic>(self) -> List<T> {
-  rates = Rates<T>.of(@chain)
+  // No time is spent in a stage that can't be entered, so its loops needn't be solved.
+  var rates = Rates<T>.of(@chain)
+  for stage, is_entered in entered_stages(@chain) {
+    if not is_entered {
+      rates.moves[stage] = [Term { stage: @size(), value: T.whole(1) }]
+    }
+  }
+
   Solver<T>.new(rates).time_in_stages(rates.start)
 }
 

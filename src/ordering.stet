@@ -36,7 +36,9 @@ pub fn forward_order(starts: [Int], stages: [List<Move>]) -> List<Int> {
 // Returns whether a run can get to each stage.
 pub fn entered_stages(chain: Chain) -> List<Bool> {
   // allow(slow-guard): as above.
-  links_of(chain.stages).reached(chain.start.map(entry => entry.stage))
+  var is_entered = links_of(chain.stages).reached(chain.start.map(entry => entry.stage))
+  is_entered.truncate(chain.size())
+  is_entered
 }
 
 // The finish is the last node.

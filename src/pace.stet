@@ -1,6 +1,8 @@
 // What one tick does to a chain, on a clock that runs as fast as its fastest stage.
 
 import ./arithmetic { Arithmetic }
+import ./chain { Chain }
+import ./ordering { entered_stages }
 import ./problem { checked_float }
 import ./rates { Rates, Term }
 import ./wide { Wide }
@@ -30,6 +32,18 @@ pub fn Pace.new(rates: Rates<Wide>, ends: Size) -> Pace {
     leaving: speeds.map(speed => speed.over(fastest).to_float()) + List.filled(ends, 0.0),
     arrivals,
   }
+}
+
+// Returns a chain's rates without the stages that no run can enter. Those would add to the cost of
+// each tick, and a fast one would add to their number.
+pub fn worth_ticking(take rates: Rates<Wide>, chain: Chain, ends: Size) -> Rates<Wide> {
+  is_entered = entered_stages(chain)
+  if not is_entered.has(false) { return rates }
+
+  // If no float can hold the others' rates, one of those stages has to set the pace after all.
+  entered = rates.only(is_entered)
+  _ = Pace(entered, ends) catch _ { return rates }
+  entered
 }
 
 // Adds up the rates by halves. One by one, a hub's would be off by thousands of roundings, and a

@@ -23,3 +23,20 @@ pub fn Rates.of(chain: Chain) -> Rates<T> {
 
   Rates { start, moves }
 }
+
+// Returns just these stages, in the same order, with the ends after them. They mustn't lead to any
+// of the others.
+pub fn Rates.only(self, is_kept: [Bool]) -> Rates<T> {
+  var kept = List<Size>(), places = List<Size>()
+  for stage, keeps in is_kept {
+    places.push(kept.size)
+    if keeps { kept.push(stage) }
+  }
+
+  moves = kept.map(stage => @moves[stage].map(move => Term {
+    ..move,
+    stage: places.get(move.stage) else kept.size + move.stage - places.size,
+  }))
+
+  Rates { start: kept.map(stage => @start[stage]), moves }
+}

@@ -3,6 +3,7 @@
 
 import ./arithmetic { shares_of }
 import ./chain { Chain }
+import ./pace { worth_ticking }
 import ./rates { Rates, Term }
 import ./timeline { Timeline }
 import ./wide { Wide }
@@ -16,11 +17,12 @@ pub fn time_left(chain: Chain, elapsed: F64) -> Timeline {
   var timeline = Timeline(chain)
   if elapsed == 0.0 { return timeline }
 
-  rates = Rates<Wide>.of(chain)
+  rates = worth_ticking(Rates.of(chain), chain, ends: 1)
   ticker = WideTicker(rates)
   mean = ticker.ticks_in(elapsed)
-  start =
-    chain.start.map(entry => Term { stage: entry.stage, value: Wide.from_fraction(entry.chance) })
+  start = List
+    .filled_by(rates.start.size, stage => Term { stage, value: rates.start[stage] })
+    .filter(entry => entry.value != Wide.whole(0))
 
   // These ways go from the cheapest to the dearest.
   var ticks = min(ticker.ticks_needed(mean), ticker.ticks_worth_taking())
@@ -36,7 +38,7 @@ pub fn time_left(chain: Chain, elapsed: F64) -> Timeline {
     wide_ladder.advance(ticker, start, mean)
   }
 
-  timeline.restart(Rates { ..rates, start: shares_of(state[..chain.size()]) }, ticks)
+  timeline.restart(Rates { ..rates, start: shares_of(state[..ticker.stage_count()]) }, ticks)
   timeline
 }
 

@@ -4,6 +4,7 @@
 import ./chain { Chain }
 import ./fallible { Fallible }
 import ./ladder { Ladder, most_ticks }
+import ./pace { worth_ticking }
 import ./poisson
 import ./problem { BeyondFloats, Invalid, check_percent, checked_float }
 import ./rates { Rates }
@@ -35,11 +36,12 @@ pub type Timeline {
 }
 
 pub fn Timeline.new(chain: Chain) -> Timeline {
-  Timeline.of_ticker(Ticker(Rates.of(chain), ends: 1))
+  Timeline.of_ticker(Ticker(worth_ticking(Rates.of(chain), chain, ends: 1), ends: 1))
 }
 
 pub fn Timeline.of_task(task: Fallible) -> Timeline {
-  Timeline.of_ticker(Ticker(task.rates_with_two_ends(), ends: 2))
+  rates = worth_ticking(task.rates_with_two_ends(), task.chain, ends: 2)
+  Timeline.of_ticker(Ticker(rates, ends: 2))
 }
 
 fn Timeline.of_ticker(take ticker: Ticker) -> Timeline {
