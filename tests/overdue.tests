@@ -1,7 +1,7 @@
 // The time left for runs so late that their chance is too small for a float.
 import waiting {
-  Branch, Fraction, Stage, erlang, exponential, network, parallel, race, retry, sequence, task,
-  with_fallbacks,
+  Branch, Fraction, Stage, erlang, exponential, network, parallel, race, retry, sequence, step,
+  task, with_fallbacks,
 }
 
 import ./model { Drawn, agree, float, power_of_ten }
@@ -129,4 +129,10 @@ test "a long row with one slowest stage is answered in time, however late it is"
   (row, slowest) = (erlang(1_000, Fraction(4)), exponential(Fraction(1)))
   wait = if each(true, false) { sequence([row, slowest]) } else { parallel([row, slowest]) }
   expect agree(wait.percentile_left(50.0, each(1e5, 1e300)), (2.0).ln(), 12)
+}
+
+test "a narrow step and then one far slower stage is answered in time" {
+  ((mean, spread, slow), elapsed) = (each((100, 2, 50), (99, 1, 12)), each(1e5, 1e6))
+  job = sequence([step(Fraction(mean), Fraction(spread)), exponential(Fraction(1, slow))])
+  expect agree(job.percentile_left(50.0, elapsed), F64(slow) * (2.0).ln(), 12)
 }
