@@ -1,7 +1,7 @@
 // The time left for runs so late that their chance is too small for a float.
 import waiting {
-  Branch, Fraction, Stage, erlang, exponential, network, parallel, race, retry, sequence, step,
-  task, with_fallbacks,
+  Branch, Fraction, Stage, Wait, erlang, exponential, network, parallel, race, retry, sequence,
+  step, task, with_fallbacks,
 }
 
 import ./model { Drawn, agree, float, power_of_ten }
@@ -135,4 +135,37 @@ test "a narrow step and then one far slower stage is answered in time" {
   ((mean, spread, slow), elapsed) = (each((100, 2, 50), (99, 1, 12)), each(1e5, 1e6))
   job = sequence([step(Fraction(mean), Fraction(spread)), exponential(Fraction(1, slow))])
   expect agree(job.percentile_left(50.0, elapsed), F64(slow) * (2.0).ln(), 12)
+}
+
+type Place = before | between | after | beside | after_loop | before_loop | fallback
+type Ninths = Int where 1 <= it <= 8
+type Slowness = Int where 0 <= it <= 60
+type Lateness = Int where 4 <= it <= 240
+
+// Returns about a thousand stages of rate 1, with the slow one somewhere among them.
+fn Place.around(self, slow: Wait) -> Wait {
+  (row, half) = (erlang(1_000, Fraction(1)), erlang(500, Fraction(1)))
+  looping = retry(erlang(2, Fraction(10)), Fraction(1, 5))
+  match self {
+    :before => sequence([slow, row])
+    :between => sequence([half, slow, half])
+    :after => sequence([row, slow])
+    :beside => parallel([half, slow])
+    :after_loop => sequence([row, looping, slow])
+    :before_loop => sequence([slow, row, looping])
+    :fallback => with_fallbacks([task(row, Fraction(1, 9)), task(slow, Fraction(0))]).duration()
+  }
+}
+
+// This has the usual limit on its time, which following so many stages to the end is far over.
+test "a late job soon ends at its slowest stage's rate, wherever that is and however slow" (
+  place: Place,
+  ninths: Ninths,
+  slowness: Slowness,
+  lateness: Lateness,
+) {
+  rate = Fraction(ninths, 9).mul(power_of_ten(-slowness))
+  elapsed = 10.0 * float(power_of_ten(lateness).div(rate))
+  found = place.around(exponential(rate)).chance_within(2.0, elapsed)
+  expect agree(found, -(-2.0 * float(rate)).expm1(), 11)
 }
