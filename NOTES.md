@@ -1,7 +1,7 @@
 # Notes
 
 ## Open questions about the spec
-- **Should a large job that's absurdly late be answered slowly, or refused?** Any finite elapsed time is valid, and should cost about what a deadline does. Those clash once the chance of still running is too small for a float, since a deadline stops there and the time left can't. For now it's always answered. With thousands of stages that can take minutes or hours (README.md has the times), where refusing it as beyond floats would be quick.
+None.
 
 ## Rules that must always hold
 1. The mean of a sequence is exactly the sum of its means. No exact answer is ever rounded.
@@ -16,7 +16,7 @@
 
 ## Other rules
 - The stage limit is 10,000, and a call that takes a `stage_limit` can be given another.
-- There's no limit on work. A wait or a task that fits can take hours or run out of memory.
+- There's no limit on work. A wait or a task that fits can take hours or run out of memory, and a job that's absurdly late is still answered, however slowly.
 - A spread is a standard deviation. A variance can be given instead.
 - A trap that can't be entered is no reason to refuse a network, and a network's stages that can't be entered are dropped.
 - Nothing takes no time at all. So a network's start chances have to add up to 1, an empty combination is refused, and neither a race nor a task and its timer are ever tied.

@@ -135,7 +135,7 @@ So a percentile is refused when you ask for the 95th, say, and exactly 5% of wai
 
 ### Time and memory
 
-Most questions about 10,000 stages take between a few milliseconds and a few seconds. One about the time left takes up to about twice as long as a deadline or a percentile does for the whole time, elapsed and left. The limit counts stages and not work, and these cost more:
+Most questions about 10,000 stages take between a few milliseconds and a few seconds. One about the time left usually takes up to about twice as long as a deadline or a percentile does for the whole time, elapsed and left. The limit counts stages and not work, and these cost more:
 
 - **Exact answers with thousands of digits.** The variance of two retried steps in parallel takes 1 s at 650 stages and 45 s at 2,500. In floats it takes 0.1 s at 9,500. The mean of up to 2,000 attempts takes 4 s if the failure chance has 15 digits.
 - **A task's `chance` and `duration_given`,** which are exact answers too, even if you only ask the wait for floats. For a step of 50 ± 40 with a timer of 140 ± 2 (9,800 stages), each takes 25 s. With a loop inside the timeout, they can take minutes. `float_chance` and `chance_by` take under a second on both.
@@ -143,9 +143,10 @@ Most questions about 10,000 stages take between a few milliseconds and a few sec
 - **Deadlines and percentiles that are long beside the fastest stage.** The work is the lesser of stages × fastest rate × deadline and the cube of the stages. Stages that no run can enter are left out of that, though they count toward the limit.
   - With rates a billion apart, 300 stages take 0.5 s, 1,000 take 9 s and 300 MB, and 2,000 take a minute and 1.3 GB. Ten thousand would take hours and over 30 GB, so leave out a step that's too short to matter.
   - A loop is followed until the deadline, or until its chance of still running is below 1e-300. For a retried step of 10,000 stages, a deadline of five means takes 6 s, and a very distant one takes 10 minutes.
-- **The time left for a job that's absurdly late,** with a chance below 1e-15 of lasting so long. It's still answered, even if that chance is too small for a float, but the wait has to be followed on where a deadline would stop.
-  - That ends early if the runs settle, as they do in a single slowest stage. Near 10,000 stages and at the largest elapsed times, one step takes 3 s, two in parallel 0.5 s, and two retried ones in parallel 30 s.
-  - With a long loop, or several equally slow stages beside faster ones, the work goes on growing as it does for a long deadline. For two such steps in a row, a thousand means take 0.6 s at 500 stages, 9 s at 2,000 and 2 minutes at 10,000. A billion means take 1 s at 500 and a minute at 2,000, and would take hours at 10,000.
+- **The time left for a job that's absurdly late,** with a chance below 1e-15 of lasting so long. It's always answered, even if that chance is too small for a float, but the wait may have to be followed on where a deadline would stop.
+  - If one stage is clearly the slowest, and no loop goes through it or outlasts it, that takes no more than about twice what the deadline does, and often far less. For 99 ± 1 and then one stage of rate 1/12, with 100,000 elapsed, it takes 0.1 s. If other stages are nearly as slow, it can take several times what the deadline does.
+  - One step of 10,000 stages takes under a second, however late it is.
+  - With a long loop, or several equally slow stages beside faster ones, the work may go on growing as it does for a long deadline. Two steps in parallel can be like that: 0.97 ± 0.1 beside 9,600 ± 1,000, with 1e300 elapsed, takes minutes or more. For two unlike steps in a row, a thousand means take 0.6 s at 500 stages, 9 s at 2,000 and 2 minutes at 10,000. A billion means take 1 s at 500 and a minute at 2,000, and would take hours at 10,000.
 - **A network with many start stages,** after one with many ways to finish, since each pair of those is linked. A `retry` of a network that has both is solved in the cube of their number: with 500, the mean takes 0.5 s in floats and 15 s exactly.
 
 ## What's proved
@@ -195,7 +196,7 @@ Most questions about 10,000 stages take between a few milliseconds and a few sec
 - The moments of races, parallel waits and retries, and that the chances of winning add up to 1, against formulas and identities.
 - Deadlines, percentiles and all other float answers, against formulas and the exact answers, with rates from 1e-330 to 1e330.
 - That a percentile is right to one part in a million, and is only refused as level where it is, against a formula for retried rows of stages. The allowance for rounding comes from measurements, and isn't a proved bound.
-- The time left, against formulas for elapsed times up to the largest float, and against the deadlines of waits of every kind. With no time elapsed, it's compared with the wait's own answers.
+- The time left, against formulas for elapsed times up to the largest float, and against the deadlines of waits of every kind. With no time elapsed, it's compared with the wait's own answers. The shortcut for a single slowest stage is compared with following the wait all the way.
 - All of a task's chances, times and deadlines, and when a repeat is trapped. These are compared with a plain version, on each way of building inside each other way and on random nestings. Which stage is named is tested on examples.
 - That a task's mean is exactly the means of its outcomes, weighted by their chances, on the same tasks and on some at the stage limit.
 - That stages that can't be entered change no deadline, percentile or time left and add little to their cost, and that the order of a race's entrants makes little difference to its cost.

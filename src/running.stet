@@ -5,6 +5,7 @@ import ./arithmetic { shares_of }
 import ./chain { Chain }
 import ./pace { worth_ticking }
 import ./rates { Rates, Term }
+import ./slowest { settled_state }
 import ./timeline { Timeline }
 import ./wide { Wide }
 import ./wide_ladder
@@ -26,8 +27,8 @@ pub fn time_left(chain: Chain, elapsed: F64) -> Timeline {
 
   // These ways go from the cheapest to the dearest.
   var ticks = min(ticker.ticks_needed(mean), ticker.ticks_worth_taking())
-  state = if steady_state(ticker, start, most_ticks: ticks / 4.0) is some(steady) {
-    // It's checked as it stands, so the rounding on the way to it doesn't count.
+  state = if steady_state(ticker, start, mean, most_ticks: ticks / 4.0) is some(steady) {
+    // It ends at a constant rate, so it has no level stretch for rounding to move.
     ticks = 0.0
     steady
   } else if ticker.ticks_needed(mean) <= ticker.ticks_worth_taking() {
@@ -42,9 +43,16 @@ pub fn time_left(chain: Chain, elapsed: F64) -> Timeline {
   timeline
 }
 
-// Looks for an earlier time after which nothing changes, as when every run that's left is in the
-// one slowest stage. If there's none, that has added up to a third to the work.
-fn steady_state(ticker: WideTicker, start: [Term<Wide>], most_ticks: F64) -> List<Wide>? {
+// Looks for an earlier time after which nothing changes, as when one slowest stage or loop has held
+// up every run that's left. If there's none, that has added about a third to the work.
+fn steady_state(
+  ticker: WideTicker,
+  start: [Term<Wide>],
+  mean: Wide,
+  most_ticks: F64,
+) -> List<Wide>? {
+  if settled_state(ticker.pace, start, mean, most_ticks) is some(settled) { return settled }
+
   var earlier = Wide.whole(ticker.stage_count())
   while ticker.ticks_needed(earlier) <= most_ticks {
     state = ticker.advance(start, earlier)

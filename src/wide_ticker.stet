@@ -13,11 +13,14 @@ const least_idle_chance = 1e-15
 // How far the rate of finishing may yet change in a steady state, as a share of that rate.
 const steady_error = 1e-12
 
-// If a tick ends fewer of the runs than this, rounding could hide such a change.
-const least_steady_ending = 1e-3
+// A tick's rounding hides a change of about this share of a chance.
+const tick_rounding = 1e-15
+
+// If a tick ends fewer of the runs than this, that could be over 1e-9 of the rate of finishing.
+const least_steady_ending = 1e-6
 
 pub type WideTicker {
-  pace: Pace,
+  pub readonly pace: Pace,
 
   // The highest chance that a tick leaves a run no further on. If there's a loop, it's 1.
   idle_chance: F64,
@@ -109,7 +112,8 @@ pub fn WideTicker.is_steady(self, state: [Wide]) -> Bool {
   ending = all_after[finish].to_float()
   if ending < least_steady_ending { return false }
 
-  (least, most) = (1.0 - ending - ending * steady_error, 1.0 - ending + ending * steady_error)
+  leeway = max(ending * steady_error, tick_rounding)
+  (least, most) = (1.0 - ending - leeway, 1.0 - ending + leeway)
   for stage in 0..finish {
     if all_after[stage] != zero
         and (all[stage] == zero or all_after[stage].over(all[stage]).to_float() > most) {

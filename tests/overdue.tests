@@ -169,3 +169,11 @@ test "a late job soon ends at its slowest stage's rate, wherever that is and how
   found = place.around(exponential(rate)).chance_within(2.0, elapsed)
   expect agree(found, -(-2.0 * float(rate)).expm1(), 11)
 }
+
+test "a long loop through a far slower stage is answered in time" {
+  // The rate r solves (1 - 2000 r) (1 - r)^500 = 1/2.
+  wait =
+    retry(sequence([erlang(500, Fraction(1)), exponential(Fraction(1, 2_000))]), Fraction(1, 2))
+  rate = -(-wait.chance_within(1.0, each(1e9, 1e300))).log1p()
+  expect agree((1.0 - 2_000.0 * rate) * (1.0 - rate).powi(500), 0.5, 10)
+}
