@@ -27,7 +27,7 @@ None.
 - All the stages that a network describes count toward the limit, even those that are then dropped.
 - A spread of 0 is refused, since no number of stages gives a fixed time.
 - A deadline of 0 or less is never met, and NaN is refused. A wait always meets an infinite one, and for a task it gives the overall chances.
-- A percentile is given out of 100. The 0th is 0, the 100th is refused as invalid, and one between 0 and 1e-200 is refused as beyond floats. The percent is taken to be exactly the float that's given.
+- A percentile is given out of 100. The 0th is 0, the 100th is refused as invalid, and one between 0 and 1e-200 is refused as beyond floats. Above 99.999999, the true time is that of the float that's given, which may differ from that of the decimal that was typed.
 - Any finite elapsed time from 0 up is valid, even if the chance of lasting that long is too small for a float. Any other is refused as invalid, before the rest of the question is looked at.
 - A further time and a percentile of the time left follow the rules for a deadline and a percentile. But a further time of 0 or less, an infinite one and the 0th percentile are answered even for a wait whose rates no float can hold.
 - A moment or a percentile that's too small for a float is refused.

@@ -129,7 +129,7 @@ Float answers are tested to between 8 and 13 digits, and a tiny chance keeps its
 
 A percentile, of a wait or of its time left, is within one part in a million of the true time, or else it's refused as `BeyondFloats`. A list of percentiles is refused if any of them is.
 
-The rule is that one part in a million less time, and one part more, each have to move the chance by more than rounding could. Rounding is taken to be 1e-12 of the chance of having finished or of still running, whichever is smaller. It's a little more for a long time: up to 1e-15 for each time that the fastest stage would fit into it.
+The rule is that one part in a million less time, and one part more, each have to move the chance by more than rounding could. Rounding is taken to be 1e-12 of the chance of having finished or of still running, whichever is smaller. It's more for a long time, by up to 1e-15 for each time that the fastest stage would fit into it. And it's more, by up to 1e-8, for a percent such as 99.9999 that a float can't quite hold.
 
 So a percentile is refused when you ask for the 95th, say, and exactly 5% of waits take a far longer route. A step of 100 ± 2 that's retried with a failure chance of 1/20 is like that, since next to no runs end between 115 and 180. In its place, ask for a percentile on either side, or for the chance by a deadline. Here `percentiles([94.9, 95.1])` gives 106.3 and 194.3, and `chance_by(125.0)` gives 0.95.
 

@@ -23,6 +23,11 @@ const percentile_error = 1e-6
 const least_rounding = 1e-12
 const rounding_per_tick = 1e-15
 
+// A percent such as 99.999 is off by up to this much as a float. That counts as rounding too, up to
+// a share of the chance that only a level curve could notice.
+const percent_rounding = 1e-14
+const most_percent_rounding = 1e-8
+
 // If the chance of still running is at least this, those dropped chances can't change a time left.
 const least_waiting = 1e-15
 
@@ -98,7 +103,9 @@ pub fn Timeline.percentile(edit self, percent: F64) -> F64 {
   // Where the curve is level, that may be where rounding crossed the percent. The true time is only
   // sure to lie between two that are on either side of it by more than rounding.
   found = F64.from_bits(high)
-  rounding = least_rounding + rounding_per_tick * (@earlier_ticks + min(found, F64(@history.size)))
+  rounding = least_rounding
+    + rounding_per_tick * (@earlier_ticks + min(found, F64(@history.size)))
+    + min(percent_rounding / (100.0 - percent), most_percent_rounding)
   if @excess(found / (1.0 + percentile_error), percent) >= -rounding
       or @excess(found * (1.0 + percentile_error), percent) <= rounding {
     fail BeyondFloats {}

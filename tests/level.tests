@@ -52,6 +52,13 @@ test "a percentile on a stretch that's only nearly level is answered" {
   expect wait.percentile_left(95.0, elapsed: 20.0).to_fixed(4) == "131.0421"
 }
 
+test "a percentile is right or refused if its percent has lost digits by being a float" {
+  rarely = retry(erlang(256, Fraction(256, 100)), Fraction(1, 100_000))
+  expect_right_or_refused(rarely, 99.999, 153.628588)
+  often = retry(erlang(576, Fraction(576, 100)), Fraction(1, 100))
+  expect_right_or_refused(often, 99.999999, 452.513800)
+}
+
 test "a list of percentiles is refused if any of them is" {
   wait = retried(5, Fraction(1, 20))
   expect wait.percentiles([50.0, 94.9, 95.1]) succeeds
