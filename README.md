@@ -41,6 +41,8 @@ Rates, chances, means and spreads are exact fractions of any size: `Fraction(7)`
 
 The lists can have any number of waits, and the pause is optional. Parts are independent, even if you pass the same wait twice. In a network, a `Stage` has a name, a rate and its `next` branches, and finishes the wait with whatever chance they leave over.
 
+**Rounded chances can hide a trap.** If three stages of rate 1 each go to all three with a chance of `Fraction(1, 3)`, the network is refused as trapped. But thirds that are converted from floats are 0.3333333333333333, and leave 1e-16 over as a way out. That network is accepted, with a mean of 1e16. So give chances that should add up to 1 as exact fractions.
+
 | To ask | Exactly | In floats |
 |-|-|-|
 | Mean and variance | `mean()`, `variance()` | `float_mean()`, `float_variance()` |

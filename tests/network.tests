@@ -106,3 +106,14 @@ test "a network keeps to the stage limit" {
   expect network(from("a"), stages, stage_limit: 2).stage_count() == 2
   expect network(from("a"), stages, stage_limit: 1) fails TooManyStages { limit: 1, .. }
 }
+
+test "exact thirds make a trap, and rounded ones leave a way out" {
+  names: List<Str> = ["a", "b", "c"]
+  expect network(from("a"), names.map(name => stage(name, names))) fails Trapped { .. }
+
+  third = Fraction.from_float(1.0 / 3.0) else panic("it's finite")
+  next = names.map(to => Branch { to, chance: third })
+  wait = network(from("a"), names.map(name => Stage { name, rate: Fraction(1), next }))
+  expect third == Fraction(3_333_333_333_333_333, 10_000_000_000_000_000)
+  expect wait.mean() == Fraction(10_000_000_000_000_000)
+}
