@@ -1,7 +1,7 @@
 // Asks each question of waits and tasks that are at or near the default stage limit.
 import waiting {
-  Branch, Fraction, Outcome, Stage, Task, Wait, in_order, parallel, race, repeat, repeat_up_to,
-  retry, retry_up_to, sequence, task, with_fallbacks, with_timeout,
+  BeyondFloats, Branch, Fraction, Outcome, Stage, Task, Wait, in_order, parallel, race, repeat,
+  repeat_up_to, retry, retry_up_to, sequence, task, with_fallbacks, with_timeout,
 }
 
 data Wrong { what: Text }
@@ -44,6 +44,11 @@ fn check_floats(name: Str, wait: Wait) {
 fn check_overdue(name: Str, wait: Wait, slowest_rate: F64) {
   left = wait.percentile_left(50.0, elapsed: F64.max_value())
   check("{name} ends at its slowest rate", (left * slowest_rate).is_near((2.0).ln(), 1e-9))
+}
+
+fn is_refused(wait: Wait, percent: F64) -> Bool {
+  _ = wait.percentile(percent) catch BeyondFloats(_) { return true }
+  false
 }
 
 fn check_all(name: Str, wait: Wait) {
@@ -93,10 +98,20 @@ fn main() {
   check_floats("parallel retries", parallel(pair.map(part => retry(part, Fraction(1, 5)))))
   check_overdue("a step", step(100, 1), 100.0)
   check_overdue("a sequence", sequence([parallel(pair), step(2, 2)]), 0.5)
+  check_overdue("a far slower stage", sequence([step(99, 1), step(12, 12)]), 1.0 / 12.0)
+  check_floats(
+    "an unused pause",
+    retry(step(7_200, 75), Fraction(0), waiting.exponential(Fraction(1_000))),
+  )
+
+  machines = List.filled_by(2_000, i => waiting.exponential(Fraction(1, 1_000_000 + i)))
+  check_floats("a job and its machines", race([step(100, 1)] + machines))
 
   check("the ring's mean is exact", ring(10_000).mean() == Fraction(20_000))
   chances = waiting.win_chances(pair)
   check("somebody wins", chances[0].add(chances[1]) == Fraction(1))
+
+  check("a level stretch is refused", is_refused(retry(step(100, 1), Fraction(1, 20)), 95.0))
 
   check_tasks()
 }
