@@ -60,9 +60,7 @@ proof fn never_above(chain: Chain, gains: [Ratio], a: [Ratio], b: [Ratio]) {
   if stage < finish {
     moves = ways_out(chain.stages[stage])
     prove leads_on(chain.stages[stage], stage, finish)
-    prove any way in moves { way.to > stage }
     undoes(a[stage], b[stage])
-    commutes(gap, b[stage])
     no_slack(moves, gains[stage], b[stage], gap, a, b, slack)
     weighted_is_positive(moves, slack)
   }
