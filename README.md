@@ -146,7 +146,7 @@ Most questions about 10,000 stages take between a few milliseconds and a few sec
   - With rates a billion apart, 300 stages take 0.5 s, 1,000 take 9 s and 300 MB, and 2,000 take a minute and 1.3 GB. Ten thousand would take hours and over 30 GB, so leave out a step that's too short to matter.
   - A loop is followed until the deadline, or until its chance of still running is below 1e-300. For a retried step of 10,000 stages, a deadline of five means takes 6 s, and a very distant one takes 10 minutes.
 - **The time left for a job that's absurdly late,** with a chance below 1e-15 of lasting so long. It's always answered, even if that chance is too small for a float, but the wait may have to be followed on where a deadline would stop.
-  - If one stage is clearly the slowest, and no loop goes through it or outlasts it, that takes no more than about twice what the deadline does, and often far less. For 99 ± 1 and then one stage of rate 1/12, with 100,000 elapsed, it takes 0.1 s. If other stages are nearly as slow, it can take several times what the deadline does.
+  - If one stage is clearly the slowest, that takes no more than about twice what the deadline does, and often far less. For 99 ± 1 and then one stage of rate 1/12, with 100,000 elapsed, it takes 0.1 s. It can take several times what the deadline does if other stages are nearly as slow, or if a loop goes through that stage, outlasts it or is repeated dozens of times.
   - One step of 10,000 stages takes under a second, however late it is.
   - With a long loop, or several equally slow stages beside faster ones, the work may go on growing as it does for a long deadline. Two steps in parallel can be like that: 0.97 ± 0.1 beside 9,600 ± 1,000, with 1e300 elapsed, takes minutes or more. For two unlike steps in a row, a thousand means take 0.6 s at 500 stages, 9 s at 2,000 and 2 minutes at 10,000. A billion means take 1 s at 500 and a minute at 2,000, and would take hours at 10,000.
 - **A network with many start stages,** after one with many ways to finish, since each pair of those is linked. A `retry` of a network that has both is solved in the cube of their number: with 500, the mean takes 0.5 s in floats and 15 s exactly.
