@@ -79,3 +79,9 @@ test "a past deadline is surely missed and an endless one never is, however far 
 test "a rate that no float can hold is refused" {
   expect exponential(power_of_ten(each(-400, 400))).chance_by(1.0) fails BeyondFloats {}
 }
+
+test "a wait whose rate no float can hold is refused even at the edges of a question" {
+  wait = exponential(power_of_ten(400))
+  expect wait.chance_by(each(0.0, F64.infinity(), F64.nan())) fails BeyondFloats {}
+  expect wait.percentile(each(0.0, 100.0)) fails BeyondFloats {}
+}

@@ -2,7 +2,8 @@
 // one between each attempt and the next.
 import math
 import waiting {
-  BeyondFloats, Branch, Fraction, Stage, Wait, erlang, network, retry, retry_up_to, sequence,
+  BeyondFloats, Branch, Fraction, Invalid, Stage, Wait, erlang, network, retry, retry_up_to,
+  sequence,
 }
 
 import ./model { agree, float, power_of_ten }
@@ -63,6 +64,19 @@ test "a list of percentiles is refused if any of them is" {
   wait = retried(5, Fraction(1, 20))
   expect wait.percentiles([50.0, 94.9, 95.1]) succeeds
   expect wait.percentiles([50.0, 95.0, 95.1]) fails BeyondFloats {}
+}
+
+test "a list of percentiles gets the refusal of the first that's refused" {
+  wait = retried(5, Fraction(1, 20))
+  expect wait.percentiles([95.0, 100.0]) fails BeyondFloats {}
+  expect wait.percentiles([100.0, 95.0]) fails Invalid.not_a_percent(_)
+}
+
+test "a percentile allows for more rounding over a long time" {
+  pause = erlang(4, Fraction(1, 100_000))
+  wait = retry_up_to(2, erlang(1, Fraction(1)), Fraction(1, 100), pause)
+  expect wait.percentile(99.001).to_fixed(2) == "42857.24"
+  expect wait.percentile(99.0000005) fails BeyondFloats {}
 }
 
 // One run in twenty takes a pause that's some 1e12 times as long as an attempt.

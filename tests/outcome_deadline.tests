@@ -16,6 +16,14 @@ test "a past deadline has no chance and an endless one has the overall chance, a
   expect made.chance_by(each(Outcome.all), F64.nan()) fails Invalid.deadline_is_nan
 }
 
+test "a task whose rate no float can hold is only beyond floats between the edges" {
+  made = task(exponential(power_of_ten(400)), Fraction(1, 4))
+  expect made.chance_by(:success, 0.0) == 0.0
+  expect agree(made.chance_by(:success, F64.infinity()), 0.75, 15)
+  expect made.chance_by(:success, F64.nan()) fails Invalid.deadline_is_nan
+  expect made.chance_by(:success, 1.0) fails BeyondFloats {}
+}
+
 test "a tiny chance of either outcome keeps its digits, by an early deadline or a late one" {
   tiny = power_of_ten(each(-17, -100, -260))
   time = each(1e-12, 1.0, 50.0, 1e9, F64.max_value())

@@ -128,6 +128,13 @@ test "sequences and retries refuse what means nothing" {
   )
 }
 
+test "a retry is refused as invalid or as trapped before it's refused for its size" {
+  (three, needed) = (erlang(3, Fraction(1)), Fraction(3).numerator)
+  expect retry(three, Fraction(3, 2), stage_limit: 2) fails Invalid.not_a_chance(_)
+  expect retry(three, Fraction(1), stage_limit: 2) fails Trapped { stage: "stage 1" }
+  expect retry(three, Fraction(1, 2), stage_limit: 2) fails TooManyStages { needed, limit: 2 }
+}
+
 test "sequences and retries keep to the stage limit" {
   three = erlang(3, Fraction(1))
   two = erlang(2, Fraction(1))

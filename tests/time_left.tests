@@ -56,6 +56,25 @@ test "a task's duration has a time left" {
   expect wait.percentile_left(90.0, elapsed: 2.0).to_fixed(6) == "2.100119"
 }
 
+test "the failures of a task that's timed and repeated have a time left" {
+  attempt = with_timeout(task(step(2, 1), Fraction(1, 10)), step(3, 3))
+  made = repeat_up_to(2, attempt, pause: exponential(Fraction(2)))
+  expect made.stage_count() == 9 and made.chance(:failure) == Fraction(38_105_929, 144_120_025)
+
+  failures = made.duration_given(:failure)
+  expect failures.mean() == Fraction(227_375, 86_422)
+  expect failures.percentile_left(50.0, elapsed: 2.0).to_fixed(6) == "1.075931"
+  expect failures.chance_within(1.0, elapsed: 2.0).to_fixed(6) == "0.469958"
+}
+
+test "a job whose two slowest stages are tied has less and less time left" {
+  slow = exponential(Fraction(1, 10))
+  job = sequence([slow, step(2, 1), slow])
+  expect job.percentile_left(50.0, elapsed: 10.0).to_fixed(5) == "12.09494"
+  expect job.percentile_left(50.0, elapsed: 1e3).to_fixed(6) == "7.000690"
+  expect job.percentile_left(50.0, elapsed: 1e5).to_fixed(6) == "6.932165"
+}
+
 test "a further time and a percent have the same edges as for a wait that hasn't begun" {
   (wait, elapsed) = (two_stages(), each(1.0, 0.0, F64.max_value()))
   for further in [0.0, -1.0, -F64.infinity()] { expect wait.chance_within(further, elapsed) == 0.0 }
@@ -65,6 +84,15 @@ test "a further time and a percent have the same edges as for a wait that hasn't
   for percent in [-1.0, 100.0, F64.infinity(), F64.nan()] {
     expect wait.percentile_left(percent, elapsed) fails Invalid.not_a_percent(_)
   }
+}
+
+test "the time left keeps its edges at a rate that no float can hold" {
+  wait = exponential(power_of_ten(400))
+  expect wait.chance_within(0.0, elapsed: 1.0) == 0.0
+  expect wait.chance_within(F64.infinity(), elapsed: 1.0) == 1.0
+  expect wait.chance_within(F64.nan(), elapsed: 1.0) fails Invalid.deadline_is_nan
+  expect wait.percentile_left(0.0, elapsed: 1.0) == 0.0
+  expect wait.percentile_left(100.0, elapsed: 1.0) fails Invalid.not_a_percent(_)
 }
 
 test "an elapsed time is finite and at least 0, whatever else is asked" {
