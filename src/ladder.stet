@@ -7,7 +7,7 @@ import ./ticker { Chances, Ticker, boost }
 
 // Over many more ticks than this, the chances that are dropped as negligible could add up to a
 // wrong answer, even though they're boosted.
-pub const most_ticks = 1e80
+pub const longest_climb = 1e80
 
 // `rungs[k]` has a row for each stage: the state that it leads to in the time of 2^k ticks. The
 // chances of each state here add up to `boost`, and not to 1.
@@ -17,8 +17,8 @@ pub fn Ladder.new() -> Ladder { Ladder { rungs: [] } }
 
 // Returns the chances at the time when `mean` ticks are expected.
 pub fn Ladder.after_ticks(edit self, ticker: Ticker, mean: F64) -> Chances fails BeyondFloats {
-  chances = ticker.chances(@climb_for(ticker, min(mean, most_ticks)))
-  if mean > most_ticks and chances.waiting >= negligible { fail BeyondFloats {} }
+  chances = ticker.chances(@climb_for(ticker, min(mean, longest_climb)))
+  if mean > longest_climb and chances.waiting >= negligible { fail BeyondFloats {} }
   chances
 }
 

@@ -5,7 +5,7 @@ import ./arithmetic { shares_of }
 import ./chain { Chain }
 import ./pace { worth_ticking }
 import ./rates { Rates, Term }
-import ./slowest { settled_state }
+import ./slowest { steady_state_of_slowest }
 import ./timeline { Timeline }
 import ./wide { Wide }
 import ./wide_ladder
@@ -27,7 +27,7 @@ pub fn time_left(chain: Chain, elapsed: F64) -> Timeline {
 
   // These ways go from the cheapest to the dearest.
   var ticks = min(ticker.ticks_needed(mean), ticker.ticks_worth_taking())
-  state = if steady_state(ticker, start, mean, most_ticks: ticks / 4.0) is some(steady) {
+  state = if steady_state(ticker, start, mean, tick_budget: ticks / 4.0) is some(steady) {
     // It ends at a constant rate, so it has no level stretch for rounding to move.
     ticks = 0.0
     steady
@@ -49,12 +49,14 @@ fn steady_state(
   ticker: WideTicker,
   start: [Term<Wide>],
   mean: Wide,
-  most_ticks: F64,
+  tick_budget: F64,
 ) -> List<Wide>? {
-  if settled_state(ticker.pace, start, mean, most_ticks) is some(settled) { return settled }
+  if steady_state_of_slowest(ticker.pace, start, mean, tick_budget) is some(steady) {
+    return steady
+  }
 
   var earlier = Wide.whole(ticker.stage_count())
-  while ticker.ticks_needed(earlier) <= most_ticks {
+  while ticker.ticks_needed(earlier) <= tick_budget {
     state = ticker.advance(start, earlier)
     if ticker.is_steady(state) { return state }
     earlier = earlier.times(Wide.whole(4))

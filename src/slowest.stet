@@ -1,5 +1,5 @@
-// The state that a wait settles in if it has one slowest stage, which no run comes back to. In the
-// end, the runs that are left are those that this stage held up, and they finish at its rate.
+// The steady state of a wait that has one slowest stage, which no run comes back to. In the end,
+// the runs that are left are those that this stage held up, and they finish at its rate.
 // That's worked out without ticking, so it costs the same however slow the stage is.
 
 import ./arithmetic { Arithmetic, total }
@@ -12,20 +12,25 @@ import ./wide { Wide }
 const most_sweeps = 1_000
 
 // Returns the stages' chances, in proportion, after the time in which `mean` ticks are expected. It
-// gives up if they may not have settled by then, or if that takes about `most_ticks` to find out.
-pub fn settled_state(pace: Pace, start: [Term<Wide>], mean: Wide, most_ticks: F64) -> List<Wide>? {
+// gives up if they may not be steady by then, or if that takes about `tick_budget` to find out.
+pub fn steady_state_of_slowest(
+  pace: Pace,
+  start: [Term<Wide>],
+  mean: Wide,
+  tick_budget: F64,
+) -> List<Wide>? {
   leaving = pace.leaving[..pace.leaving.size - 1]
   stage = try leaving.find_min_by(chance => chance)
   if leaving[stage] < negligible { return none }
 
-  slowest = Slowest { pace, stage, sweeps: (most_ticks / 8.0).to_int_clamped(0, most_sweeps) }
-  settled = try slowest.weighted_times([Term { stage, value: Wide.whole(1) }], faster_by: 0.0)
-  if pace.arrivals[stage].any(from => settled[from.stage] != Wide.whole(0)) { return none }
+  slowest = Slowest { pace, stage, sweeps: (tick_budget / 8.0).to_int_clamped(0, most_sweeps) }
+  steady = try slowest.weighted_times([Term { stage, value: Wide.whole(1) }], faster_by: 0.0)
+  if pace.arrivals[stage].any(from => steady[from.stage] != Wide.whole(0)) { return none }
 
-  // With s for the stage's chance of being left, the state tends to settled * times[stage] times
+  // With s for the stage's chance of being left, the state tends to steady * times[stage] times
   // exp(-s * mean). Other runs may finish 1 / s times as fast, so they have to be that much rarer.
   times = try slowest.weighted_times(start, faster_by: 0.0)
-  harmless = total(settled).times(times[stage]).times(Wide.from_float(leaving[stage], shift: -53))
+  harmless = total(steady).times(times[stage]).times(Wide.from_float(leaving[stage], shift: -53))
   if harmless == Wide.whole(0) { return none }
 
   // By Chernoff's bound, for any d the state is off by less than about the total of the times that
@@ -33,7 +38,7 @@ pub fn settled_state(pace: Pace, start: [Term<Wide>], mean: Wide, most_ticks: F6
   excess = total(times).over(harmless)
   faster_by = 2.0 * F64(excess.frexp().1) * (2.0).ln() / mean.to_float()
   bound = total(try slowest.weighted_times(start, faster_by))
-  if bound.over(total(times).times(excess)).to_float() <= 1.0 { settled } else { none }
+  if bound.over(total(times).times(excess)).to_float() <= 1.0 { steady } else { none }
 }
 
 data Slowest { pace: read Pace, stage: Size, sweeps: Int }

@@ -21,18 +21,18 @@ fn Layout.of(self, slow: Chain, other: Chain) -> Chain {
   }
 }
 
-// The stages' shares of the runs, as they're settled and as a ladder finds them.
+// The stages' shares of the runs, in the steady state and as a ladder finds them.
 fn both_ways(chain: Chain, mean: F64) -> (List<Wide>, List<Wide>)? {
   ticker = WideTicker(Rates.of(chain))
   start =
     chain.start.map(entry => Term { stage: entry.stage, value: Wide.from_fraction(entry.chance) })
-  settled = try settled_state(ticker.pace, start, Wide.from_float(mean), most_ticks: 1e9)
+  steady = try steady_state_of_slowest(ticker.pace, start, Wide.from_float(mean), tick_budget: 1e9)
   climbed = wide_ladder.advance(ticker, start, Wide.from_float(mean))
-  (shares_of(settled), shares_of(climbed[..chain.size()]))
+  (shares_of(steady), shares_of(climbed[..chain.size()]))
 }
 
 // The other part may be a loop that outlasts the slow stage, or be tied with it.
-test "a state that's called settled is the one that a ladder finds, from the first time that it is" (
+test "a state that's called steady is the one that a ladder finds, from the first time that it is" (
   layout: Layout,
   stages: Small,
   failure: Tenths,
@@ -41,8 +41,8 @@ test "a state that's called settled is the one that a ladder finds, from the fir
   other = retry(erlang(stages, Fraction(2)), Fraction(failure, 10), none)
   chain = layout.of(erlang(1, Fraction(4, slowness)), other)
   for power in 0..60 {
-    (settled, climbed) = both_ways(chain, (1.3).powi(power)) else continue
-    for stage, share in settled {
+    (steady, climbed) = both_ways(chain, (1.3).powi(power)) else continue
+    for stage, share in steady {
       expect share.to_float().is_near(climbed[stage].to_float(), 1e-16 + share.to_float() * 1e-12)
     }
 
@@ -50,7 +50,7 @@ test "a state that's called settled is the one that a ladder finds, from the fir
   }
 }
 
-test "a slowest stage settles once the others have had time to empty, unless it's in a loop or tied" {
+test "a slowest stage is steady once the others have had time to empty, unless it's in a loop or tied" {
   (slow, row) = (erlang(1, Fraction(1, 1_000)), erlang(100, Fraction(1)))
   for layout in [Layout.slow_first, :slow_last, :beside] {
     expect both_ways(layout.of(slow, row), 150.0) is none

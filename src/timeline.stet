@@ -3,7 +3,7 @@
 
 import ./chain { Chain }
 import ./fallible { Fallible }
-import ./ladder { Ladder, most_ticks }
+import ./ladder { Ladder, longest_climb }
 import ./pace { worth_ticking }
 import ./poisson
 import ./problem { BeyondFloats, Invalid, check_percent, checked_float }
@@ -71,7 +71,7 @@ pub fn Timeline.restart(edit self, rates: Rates<Wide>, earlier_ticks: F64) {
 // floats to be sure of their stages.
 pub fn Timeline.state_at(edit self, time: F64) -> List<F64>? {
   mean = time * @ticker.rate
-  if mean > most_ticks or @after_ticks(mean).waiting < least_waiting { return none }
+  if mean > longest_climb or @after_ticks(mean).waiting < least_waiting { return none }
   @ladder.climb_for(@ticker, mean)
 }
 

@@ -8,7 +8,7 @@ import ./wide_ticker { WideTicker }
 
 // Once the chance of still running is below 2 to this power, the slowest way to run has lasted some
 // 1e17 of its own lifetimes. More time would change the time left by less than rounding does.
-const settled_power = -(1 << 57)
+const steady_power = -(1 << 57)
 
 // This is far enough below that for a chance to be dropped.
 const lowest_power = -(1 << 60)
@@ -35,7 +35,7 @@ pub fn advance(ticker: WideTicker, start: [Term<Wide>], mean: Wide) -> List<Wide
 
   begun = Row.of(ticker.advance(start, Wide.whole(0)))
   for _ in 0..levels {
-    if climb(begun, rung).powers[..rung.size].all(power => power < settled_power) { break }
+    if climb(begun, rung).powers[..rung.size].all(power => power < steady_power) { break }
     rung = rung.map(row => climb(row, rung))
   }
 

@@ -61,7 +61,7 @@ pub fn WideTicker.advance(self, start: [Term<Wide>], mean: Wide) -> List<Wide> {
 
   // By Horner's rule, the runs that get more ticks join sooner. No count is too unlikely to matter
   // for being low, since those are the runs that are still going.
-  for ticks in reverse 0..=@most_ticks(mean) {
+  for ticks in reverse 0..=@last_tick(mean) {
     for entry in start {
       state[entry.stage] = state[entry.stage].plus(entry.value.times(weight))
     }
@@ -83,7 +83,7 @@ pub fn WideTicker.ticks_needed(self, mean: Wide) -> F64 {
 }
 
 // Returns a count of ticks that a run is all but sure not to pass while it's still going.
-fn WideTicker.most_ticks(self, mean: Wide) -> Int {
+fn WideTicker.last_tick(self, mean: Wide) -> Int {
   if @ticks_needed(mean) < mean.to_float() {
     @stage_count() + poisson.most(@idle_ticks(mean))
   } else {
