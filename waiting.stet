@@ -13,6 +13,7 @@ import ./src/fit { fewest_stages, fit }
 import ./src/fraction
 import ./src/given
 import ./src/named
+import ./src/pace { Pace }
 import ./src/problem {
   check_chance, check_elapsed, check_percent, check_positive, check_size, checked_float,
 }
@@ -329,14 +330,14 @@ pub fn Wait.chance_by(self, deadline: F64) -> F64 fails Invalid | BeyondFloats {
 
 // The same for several deadlines, in any order, which share their work.
 pub fn Wait.chances_by(self, deadlines: [F64]) -> List<F64> fails Invalid | BeyondFloats {
-  var timeline = Timeline(@chain)
+  var timeline = Timeline(Pace.of_wait(@chain))
   deadlines.map(deadline => timeline.at(deadline).finished)
 }
 
 // Returns the chance of missing the deadline. A tiny one keeps its digits, which
 // `1.0 - chance_by(deadline)` would lose.
 pub fn Wait.chance_after(self, deadline: F64) -> F64 fails Invalid | BeyondFloats {
-  var timeline = Timeline(@chain)
+  var timeline = Timeline(Pace.of_wait(@chain))
   timeline.at(deadline).waiting
 }
 
@@ -349,7 +350,7 @@ pub fn Wait.percentile(self, percent: F64) -> F64 fails Invalid | BeyondFloats {
 
 // The same for several percentiles, in any order, which share their work. It's refused if any is.
 pub fn Wait.percentiles(self, percents: [F64]) -> List<F64> fails Invalid | BeyondFloats {
-  var timeline = Timeline(@chain)
+  var timeline = Timeline(Pace.of_wait(@chain))
   percents.map(percent => timeline.percentile(percent))
 }
 
@@ -556,7 +557,7 @@ pub fn Task.chances_by(self, outcome: Outcome, deadlines: [F64]) -> List<F64>
     if deadline <= 0.0 { return 0.0 }
     if deadline == F64.infinity() { return @float_chance(outcome) }
 
-    var made = timeline.take() else Timeline.of_task(@fallible)
+    var made = timeline.take() else Timeline(Pace.of_task(@fallible))
     chances = made.at(deadline)
     timeline = made
     match outcome {

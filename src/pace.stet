@@ -2,19 +2,29 @@
 
 import ./arithmetic { Arithmetic }
 import ./chain { Chain }
+import ./fallible { Fallible }
 import ./ordering { entered_stages }
 import ./problem { checked_float }
 import ./rates { Rates, Term }
 import ./wide { Wide }
 
-// The lists have an item for each stage, and then for each end.
+// `leaving` and `arrivals` have an item for each stage, and then for each end.
 pub data Pace {
   rate: F64,                         // Ticks in a unit of time.
+  start: List<Wide>,                 // The chance of beginning in each stage.
   leaving: List<F64>,                // The chance of being left at a tick.
   arrivals: List<List<Term<Wide>>>,  // The stages that lead here, and their chances of doing so.
 }
 
-pub fn Pace.new(rates: Rates<Wide>, ends: Size) -> Pace {
+pub fn Pace.of_wait(chain: Chain) -> Pace {
+  Pace(worth_ticking(Rates.of(chain), chain, ends: 1), ends: 1)
+}
+
+pub fn Pace.of_task(task: Fallible) -> Pace {
+  Pace(worth_ticking(task.rates_with_two_ends(), task.chain, ends: 2), ends: 2)
+}
+
+fn Pace.new(rates: Rates<Wide>, ends: Size) -> Pace {
   stage_count = rates.moves.size
   moves = List.filled_by(stage_count, from => rates.moves[from].filter(move => move.stage != from))
   speeds = moves.map(row => speed_of(row))
@@ -29,14 +39,17 @@ pub fn Pace.new(rates: Rates<Wide>, ends: Size) -> Pace {
 
   Pace {
     rate: checked_float(fastest.to_float()),
+    start: rates.start,
     leaving: speeds.map(speed => speed.over(fastest).to_float()) + List.filled(ends, 0.0),
     arrivals,
   }
 }
 
+pub fn Pace.stage_count(self) -> Size { @start.size }
+
 // Returns a chain's rates without the stages that no run can enter. Those would add to the cost of
 // each tick, and a fast one would add to their number.
-pub fn worth_ticking(take rates: Rates<Wide>, chain: Chain, ends: Size) -> Rates<Wide> {
+fn worth_ticking(take rates: Rates<Wide>, chain: Chain, ends: Size) -> Rates<Wide> {
   is_entered = entered_stages(chain)
   if not is_entered.has(false) { return rates }
 

@@ -3,8 +3,8 @@
 
 import ./arithmetic { shares_of }
 import ./chain { Chain }
-import ./pace { worth_ticking }
-import ./rates { Rates, Term }
+import ./pace { Pace }
+import ./rates { Term }
 import ./slowest { steady_state_of_slowest }
 import ./timeline { Timeline }
 import ./wide { Wide }
@@ -15,32 +15,51 @@ import ./wide_ticker { WideTicker }
 pub fn time_left(chain: Chain, elapsed: F64) -> Timeline {
   require 0.0 <= elapsed <= F64.max_value()
 
-  var timeline = Timeline(chain)
+  pace = Pace.of_wait(chain)
+  var timeline = Timeline(pace)
   if elapsed == 0.0 { return timeline }
 
-  rates = worth_ticking(Rates.of(chain), chain, ends: 1)
-  ticker = WideTicker(rates)
-  mean = ticker.ticks_in(elapsed)
-  start = List
-    .filled_by(rates.start.size, stage => Term { stage, value: rates.start[stage] })
-    .filter(entry => entry.value != Wide.whole(0))
+  stage_count = pace.stage_count()
+  progress = progress_at(elapsed, WideTicker(pace), edit timeline)
+  timeline.with_start(shares_of(progress.state[..stage_count]), progress.rounded_ticks)
+}
 
-  // These ways go from the cheapest to the dearest.
-  var ticks = min(ticker.ticks_needed(mean), ticker.ticks_worth_taking())
-  state = if steady_state(ticker, start, mean, tick_budget: ticks / 4.0) is some(steady) {
-    // It ends at a constant rate, so it has no level stretch for rounding to move.
-    ticks = 0.0
-    steady
-  } else if ticker.ticks_needed(mean) <= ticker.ticks_worth_taking() {
-    ticker.advance(start, mean)
-  } else if timeline.state_at(elapsed) is some(chances) {
+// Where the runs have got to.
+data Progress {
+  state: List<Wide>,   // It begins with the stages' chances, in proportion.
+  rounded_ticks: F64,  // How many ticks' rounding a percentile has to allow for.
+}
+
+// Tries the ways to find the state at a time, from the cheapest to the dearest.
+fn progress_at(time: F64, ticker: WideTicker, edit timeline: Timeline) -> Progress {
+  (start, mean) = (start_of(ticker.pace), ticker.ticks_in(time))
+  (needed, affordable) = (ticker.ticks_needed(mean), ticker.ticks_worth_taking())
+
+  // A steady state ends at a constant rate, so it has no level stretch for rounding to move.
+  tick_budget = min(needed, affordable) / 4.0
+  if steady_state(ticker, start, mean, tick_budget) is some(state) {
+    return Progress { state, rounded_ticks: 0.0 }
+  }
+
+  if needed <= affordable {
+    return Progress { state: ticker.advance(start, mean), rounded_ticks: needed }
+  }
+
+  // The timeline's ladder is the quicker one, and its rungs serve again for the time left.
+  state = if timeline.state_at(time) is some(chances) {
     chances.map(chance => Wide.from_float(chance))
   } else {
     wide_ladder.advance(ticker, start, mean)
   }
 
-  timeline.restart(Rates { ..rates, start: shares_of(state[..ticker.stage_count()]) }, ticks)
-  timeline
+  Progress { state, rounded_ticks: affordable }
+}
+
+// Returns just the stages that a run can begin in.
+fn start_of(pace: Pace) -> List<Term<Wide>> {
+  List
+    .filled_by(pace.stage_count(), stage => Term { stage, value: pace.start[stage] })
+    .filter(entry => entry.value != Wide.whole(0))
 }
 
 // Looks for an earlier time after which nothing changes, as when one slowest stage or loop has held

@@ -2,7 +2,6 @@ import ./arithmetic { shares_of }
 import ./chain { Chain, erlang }
 import ./concurrent { parallel }
 import ./fraction { Fraction }
-import ./rates { Rates }
 import ./serial { retry, sequence }
 import ./wide_ladder
 import ./wide_ticker { WideTicker }
@@ -23,7 +22,7 @@ fn Layout.of(self, slow: Chain, other: Chain) -> Chain {
 
 // The stages' shares of the runs, in the steady state and as a ladder finds them.
 fn both_ways(chain: Chain, mean: F64) -> (List<Wide>, List<Wide>)? {
-  ticker = WideTicker(Rates.of(chain))
+  ticker = WideTicker(Pace.of_wait(chain))
   start =
     chain.start.map(entry => Term { stage: entry.stage, value: Wide.from_fraction(entry.chance) })
   steady = try steady_state_of_slowest(ticker.pace, start, Wide.from_float(mean), tick_budget: 1e9)

@@ -9,7 +9,6 @@ import math
 
 import ./pace { Pace }
 import ./poisson { negligible }
-import ./rates { Rates }
 import ./wide { Wide }
 
 // They add up to 1. All are kept, so that each has all of its digits when it's tiny.
@@ -37,10 +36,7 @@ pub type Ticker {
   inflow_ends: List<Size>,
 }
 
-// The `ends` are numbered after the stages. A wait has one, and a task has two.
-pub fn Ticker.new(rates: Rates<Wide>, ends: Size) -> Ticker {
-  pace = Pace(rates, ends)
-
+pub fn Ticker.new(pace: Pace) -> Ticker {
   var inflows = List<Inflow>(), inflow_ends = List<Size>()
   for arrivals in pace.arrivals {
     for arrival in arrivals {
@@ -55,12 +51,22 @@ pub fn Ticker.new(rates: Rates<Wide>, ends: Size) -> Ticker {
 
   Ticker {
     rate: pace.rate,
-    start: rates.start.map(chance => chance.to_float()) + List.filled(ends, 0.0),
-    stage_count: rates.moves.size,
+    start: state_of(pace.start, pace.leaving.size),
+    stage_count: pace.stage_count(),
     leaving: pace.leaving,
     inflows,
     inflow_ends,
   }
+}
+
+// Keeps the moves, and begins with these chances of the stages.
+pub fn Ticker.set_start(edit self, start: [Wide]) { @start = state_of(start, @start.size) }
+
+// Returns the state with these chances of the stages, in which no run has ended.
+fn state_of(chances: [Wide], size: Size) -> List<F64> {
+  var state = chances.map(chance => chance.to_float())
+  state.grow_to(size, 0.0)
+  state
 }
 
 pub fn Ticker.chances(self, state: [F64]) -> Chances {

@@ -1,13 +1,10 @@
 // The chance of having finished, as time goes on. That's the chance after each number of ticks,
 // weighted by how likely that number is. A Timeline keeps its work for the next question.
 
-import ./chain { Chain }
-import ./fallible { Fallible }
 import ./ladder { Ladder, longest_climb }
-import ./pace { worth_ticking }
+import ./pace { Pace }
 import ./poisson
 import ./problem { BeyondFloats, Invalid, check_percent, checked_float }
-import ./rates { Rates }
 import ./ticker { Chances, Ticker }
 import ./wide { Wide }
 
@@ -36,35 +33,28 @@ pub type Timeline {
   history: List<Chances>,  // The chances after 0 ticks, after 1, and so on.
   state: List<F64>,        // The state after the last of those.
   scratch: List<F64>,
-  ladder: Ladder = Ladder(),
-  earlier_ticks: F64 = 0.0,  // About how many ticks it took to work out the start.
+  ladder: Ladder,
+  rounded_ticks: F64,  // About how many ticks' rounding there is in the start.
 }
 
-pub fn Timeline.new(chain: Chain) -> Timeline {
-  Timeline.of_ticker(Ticker(worth_ticking(Rates.of(chain), chain, ends: 1), ends: 1))
+pub fn Timeline.new(pace: Pace) -> Timeline { Timeline.of_ticker(Ticker(pace), Ladder(), 0.0) }
+
+// Returns the timeline that has the same moves and another start. The ladder's rungs don't depend
+// on the start, so they're kept.
+pub fn Timeline.with_start(take self, start: [Wide], rounded_ticks: F64) -> Timeline {
+  @ticker.set_start(start)
+  Timeline.of_ticker(take @ticker, take @ladder, rounded_ticks)
 }
 
-pub fn Timeline.of_task(task: Fallible) -> Timeline {
-  rates = worth_ticking(task.rates_with_two_ends(), task.chain, ends: 2)
-  Timeline.of_ticker(Ticker(rates, ends: 2))
-}
-
-fn Timeline.of_ticker(take ticker: Ticker) -> Timeline {
+fn Timeline.of_ticker(take ticker: Ticker, take ladder: Ladder, rounded_ticks: F64) -> Timeline {
   Timeline {
     history: [ticker.chances(ticker.start)],
     state: ticker.start,
     scratch: ticker.start,
     ticker,
+    ladder,
+    rounded_ticks,
   }
-}
-
-// Begins a wait again, with the same moves and another start. The ladder's rungs don't depend on
-// the start, so they're kept.
-pub fn Timeline.restart(edit self, rates: Rates<Wide>, earlier_ticks: F64) {
-  ladder = replace(edit @ladder, Ladder())
-  self = Timeline.of_ticker(Ticker(rates, ends: 1))
-  @ladder = ladder
-  @earlier_ticks = earlier_ticks
 }
 
 // Returns the state at a time that's worth a ladder, or none if too few runs last that long for
@@ -104,7 +94,7 @@ pub fn Timeline.percentile(edit self, percent: F64) -> F64 {
   // sure to lie between two that are on either side of it by more than rounding.
   found = F64.from_bits(high)
   rounding = least_rounding
-    + rounding_per_tick * (@earlier_ticks + min(found, F64(@history.size)))
+    + rounding_per_tick * (@rounded_ticks + min(found, F64(@history.size)))
     + min(percent_rounding / (100.0 - percent), most_percent_rounding)
   if @excess(found / (1.0 + percentile_error), percent) >= -rounding
       or @excess(found * (1.0 + percentile_error), percent) <= rounding {

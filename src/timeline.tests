@@ -8,7 +8,7 @@ type Small = Int where 1 <= it <= 4
 test "the ladder agrees with going tick by tick" (stages: Small, rate: Small, tenths: u8) {
   looping = retry(erlang(stages, Fraction(rate)), Fraction(2, 3), none)
   straight = erlang(2, Fraction(1, 3))
-  var timeline = Timeline(parallel([looping, straight])), ladder = Ladder()
+  var timeline = Timeline(Pace.of_wait(parallel([looping, straight]))), ladder = Ladder()
 
   // So few ticks are always taken one by one.
   mean = F64(tenths) * 1.1

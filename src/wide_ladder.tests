@@ -1,7 +1,7 @@
 import ./chain { erlang }
 import ./concurrent { parallel }
 import ./fraction { Fraction }
-import ./rates { Rates }
+import ./pace { Pace }
 import ./serial { retry }
 
 type Small = Int where 1 <= it <= 4
@@ -12,7 +12,7 @@ test "the ladder agrees with going tick by tick, even on chances too small for a
   time: u8,
 ) {
   looping = retry(erlang(stages, Fraction(rate)), Fraction(2, 3), none)
-  ticker = WideTicker(Rates.of(parallel([looping, erlang(2, Fraction(5))])))
+  ticker = WideTicker(Pace.of_wait(parallel([looping, erlang(2, Fraction(5))])))
   start: List<Term<Wide>> = [Term { stage: 0, value: Wide.whole(1) }]
   mean = ticker.ticks_in(F64(time) * 1.1 + 0.01)
 

@@ -4,7 +4,7 @@
 import ./arithmetic { Arithmetic, shares_of }
 import ./pace { Pace }
 import ./poisson { negligible }
-import ./rates { Rates, Term }
+import ./rates { Term }
 import ./wide { Wide }
 
 // A stage that's this close to the fastest only differs from it by rounding.
@@ -26,9 +26,9 @@ pub type WideTicker {
   idle_chance: F64,
 }
 
-pub fn WideTicker.new(rates: Rates<Wide>) -> WideTicker {
-  var pace = Pace(rates, ends: 1), idle_chance = 0.0
-  for stage in 0..rates.moves.size {
+pub fn WideTicker.new(take pace: Pace) -> WideTicker {
+  var idle_chance = 0.0
+  for stage in 0..pace.stage_count() {
     if 1.0 - pace.leaving[stage] < least_idle_chance { pace.leaving[stage] = 1.0 }
     is_in_loop = pace.arrivals[stage].any(from => from.stage > stage)
     idle_chance = max(idle_chance, if is_in_loop { 1.0 } else { 1.0 - pace.leaving[stage] })

@@ -5,7 +5,7 @@ import ./serial { sequence }
 // The chances are given as powers of two.
 fn is_steady(chain: Chain, powers: [Int]) -> Bool {
   state = powers.map(power => Wide.from_float(1.0, shift: power)) + [Wide.whole(0)]
-  WideTicker(Rates.of(chain)).is_steady(state)
+  WideTicker(Pace.of_wait(chain)).is_steady(state)
 }
 
 fn row(first_rate: Int, second_rate: Int) -> Chain {
