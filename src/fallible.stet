@@ -130,11 +130,13 @@ pub fn Fallible.ending_rates(self, outcome: Outcome) -> List<Fraction> {
   List.filled_by(@size(), stage => @chain.finish_rate(stage).mul(@share(outcome, stage)))
 }
 
-// Returns the chain's rates, except that only a success goes to the finish. A failure goes to the
-// number after that.
+// Returns the chain's rates, with its finish split into an end for success and then one for
+// failure.
 pub fn Fallible.rates_with_two_ends<T: Arithmetic>(self) -> Rates<T> {
   var rates = Rates<T>.of(@chain)
   for edit moves in rates.moves { moves.retain(move => move.stage != @size()) }
+
+  rates.end_count = 2
   for (end, outcome) in [(@size(), Outcome.success), (@size() + 1, Outcome.failure)] {
     for stage, rate in @ending_rates(outcome) {
       if rate.is_positive() {

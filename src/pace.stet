@@ -16,21 +16,19 @@ pub data Pace {
   arrivals: List<List<Term<Wide>>>,  // The stages that lead here, and their chances of doing so.
 }
 
-pub fn Pace.of_wait(chain: Chain) -> Pace {
-  Pace(worth_ticking(Rates.of(chain), chain, ends: 1), ends: 1)
-}
+pub fn Pace.of_wait(chain: Chain) -> Pace { Pace(worth_ticking(Rates.of(chain), chain)) }
 
 pub fn Pace.of_task(task: Fallible) -> Pace {
-  Pace(worth_ticking(task.rates_with_two_ends(), task.chain, ends: 2), ends: 2)
+  Pace(worth_ticking(task.rates_with_two_ends(), task.chain))
 }
 
-fn Pace.new(rates: Rates<Wide>, ends: Size) -> Pace {
-  stage_count = rates.moves.size
+fn Pace.new(rates: Rates<Wide>) -> Pace {
+  stage_count = rates.stage_count()
   moves = List.filled_by(stage_count, from => rates.moves[from].filter(move => move.stage != from))
   speeds = moves.map(row => speed_of(row))
   fastest = speeds.max_by(speed => speed.to_float()) else panic("a chain has a stage")
 
-  var arrivals = List.filled(stage_count + ends, List<Term<Wide>>())
+  var arrivals = List.filled(stage_count + rates.end_count, List<Term<Wide>>())
   for from, row in moves {
     for move in row {
       arrivals[move.stage].push(Term { stage: from, value: move.value.over(fastest) })
@@ -40,22 +38,26 @@ fn Pace.new(rates: Rates<Wide>, ends: Size) -> Pace {
   Pace {
     rate: checked_float(fastest.to_float()),
     start: rates.start,
-    leaving: speeds.map(speed => speed.over(fastest).to_float()) + List.filled(ends, 0.0),
+    leaving: speeds.map(speed => speed.over(fastest).to_float())
+      + List.filled(rates.end_count, 0.0),
     arrivals,
   }
 }
 
 pub fn Pace.stage_count(self) -> Size { @start.size }
 
+// A state has a chance for each stage and each end.
+pub fn Pace.state_size(self) -> Size { @leaving.size }
+
 // Returns a chain's rates without the stages that no run can enter. Those would add to the cost of
 // each tick, and a fast one would add to their number.
-fn worth_ticking(take rates: Rates<Wide>, chain: Chain, ends: Size) -> Rates<Wide> {
+fn worth_ticking(take rates: Rates<Wide>, chain: Chain) -> Rates<Wide> {
   is_entered = entered_stages(chain)
   if not is_entered.has(false) { return rates }
 
   // If no float can hold the others' rates, one of those stages has to set the pace after all.
   entered = rates.only(is_entered)
-  _ = Pace(entered, ends) catch _ { return rates }
+  _ = Pace(entered) catch _ { return rates }
   entered
 }
 

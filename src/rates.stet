@@ -6,10 +6,11 @@ import ./arithmetic { Arithmetic }
 // An item of a sparse vector.
 pub data Term<T: Arithmetic> { stage: Size, value: T }
 
-// `start` has a chance for each stage, and `moves` has each stage's rates. As in a Chain, the
-// number after the last stage is the finish.
-pub data Rates<T: Arithmetic> { start: List<T>, moves: List<List<Term<T>>> }
+// `start` has a chance for each stage, and `moves` has each stage's rates. The ends are numbered
+// after the stages.
+pub data Rates<T: Arithmetic> { start: List<T>, moves: List<List<Term<T>>>, end_count: Size = 1 }
 
+// The chain's finish is the only end.
 pub fn Rates.of(chain: Chain) -> Rates<T> {
   var start = List.filled(chain.size(), T.whole(0))
   for entry in chain.start {
@@ -23,6 +24,10 @@ pub fn Rates.of(chain: Chain) -> Rates<T> {
 
   Rates { start, moves }
 }
+
+pub fn Rates.stage_count(self) -> Size { @moves.size }
+
+pub fn Rates.is_end(self, number: Size) -> Bool { number >= @stage_count() }
 
 // Returns just these stages, in the same order, with the ends after them. They mustn't lead to any
 // of the others.
@@ -38,5 +43,5 @@ pub fn Rates.only(self, is_kept: [Bool]) -> Rates<T> {
     stage: places.get(move.stage) else kept.size + move.stage - places.size,
   }))
 
-  Rates { start: kept.map(stage => @start[stage]), moves }
+  Rates { start: kept.map(stage => @start[stage]), moves, end_count: @end_count }
 }

@@ -19,7 +19,7 @@ pub fn steady_state_of_slowest(
   mean: Wide,
   tick_budget: F64,
 ) -> List<Wide>? {
-  leaving = pace.leaving[..pace.leaving.size - 1]
+  leaving = pace.leaving[..pace.stage_count()]
   stage = try leaving.find_min_by(chance => chance)
   if leaving[stage] < negligible { return none }
 
@@ -47,7 +47,7 @@ data Slowest { pace: read Pace, stage: Size, sweeps: Int }
 // after a time t in them counts exp((s + faster_by) * t) times. The slowest stage's item is the
 // weight of the runs that get there. It's none if the others empty too slowly for that to add up.
 fn Slowest.weighted_times(self, start: [Term<Wide>], faster_by: F64) -> List<Wide>? {
-  size = @pace.leaving.size - 1
+  size = @pace.stage_count()
   var divisors = List<Wide>(), begun = List.filled(size, Wide.whole(0))
   for entry in start { begun[entry.stage] = entry.value }
   for stage, leaving in @pace.leaving[..size] {

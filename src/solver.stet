@@ -23,11 +23,10 @@ data Row<T: Arithmetic> {
 pub type Solver<T: Arithmetic> { groups: List<List<Row<T>>> }
 
 pub fn Solver.new(rates: Rates<T>) -> Solver<T> {
-  finish = rates.moves.size
   components = graph.Graph
     .of(rates.moves, (edit edges, moves) => {
       for move in moves {
-        if move.stage != finish { edges.add(move.stage) }
+        if not rates.is_end(move.stage) { edges.add(move.stage) }
       }
     })
     .strongly_connected_components()
@@ -143,7 +142,7 @@ fn nodes_of<T: Arithmetic>(rates: Rates<T>, members: [Int]) -> List<Node<T>> {
         link(edit nodes, place, target, move.value)
       } else {
         nodes[place].escape = nodes[place].escape.plus(move.value)
-        if move.stage != rates.moves.size { nodes[place].exits.push(move) }
+        if not rates.is_end(move.stage) { nodes[place].exits.push(move) }
       }
     }
   }

@@ -51,7 +51,7 @@ pub fn Ticker.new(pace: Pace) -> Ticker {
 
   Ticker {
     rate: pace.rate,
-    start: state_of(pace.start, pace.leaving.size),
+    start: state_of(pace.start, pace.state_size()),
     stage_count: pace.stage_count(),
     leaving: pace.leaving,
     inflows,

@@ -1,7 +1,7 @@
 // A Ticker whose chances never underflow, and are never dropped. The runs that last the longest
 // can come from a stage whose chance was once far too small for a float, even beside the others'.
 
-import ./arithmetic { Arithmetic, shares_of }
+import ./arithmetic { Arithmetic, shares_of, total }
 import ./pace { Pace }
 import ./poisson { negligible }
 import ./rates { Term }
@@ -37,7 +37,7 @@ pub fn WideTicker.new(take pace: Pace) -> WideTicker {
   WideTicker { pace, idle_chance }
 }
 
-pub fn WideTicker.stage_count(self) -> Size { @pace.leaving.size - 1 }
+pub fn WideTicker.stage_count(self) -> Size { @pace.stage_count() }
 
 // Returns how many ticks cost about as much as a ladder does. Its first rung takes some 170 ticks
 // from each stage, and the others go by the cube of the stages.
@@ -56,7 +56,7 @@ pub fn WideTicker.ticks_in(self, time: F64) -> Wide {
 // proportions, but don't add up to 1. If `mean` is above the number of stages, the chance of having
 // finished may fall short.
 pub fn WideTicker.advance(self, start: [Term<Wide>], mean: Wide) -> List<Wide> {
-  var state = List.filled(@pace.leaving.size, Wide.whole(0)), scratch = copy state
+  var state = List.filled(@pace.state_size(), Wide.whole(0)), scratch = copy state
   var weight = Wide.whole(1)
 
   // By Horner's rule, the runs that get more ticks join sooner. No count is too unlikely to matter
@@ -99,8 +99,8 @@ fn WideTicker.idle_ticks(self, mean: Wide) -> F64 {
 // takes the same share of each.
 pub fn WideTicker.is_steady(self, state: [Wide]) -> Bool {
   zero = Wide.whole(0)
-  finish = @stage_count()
-  all = shares_of(state[..finish]) + [zero]
+  var all = shares_of(state[..@stage_count()])
+  all.grow_to(@pace.state_size(), zero)
 
   // Stages that have died away may shrink faster, so long as the others don't depend on them.
   likely = all.map(chance => if chance.to_float() < negligible { zero } else { chance })
@@ -109,12 +109,12 @@ pub fn WideTicker.is_steady(self, state: [Wide]) -> Bool {
   @tick(all, edit all_after)
   @tick(likely, edit likely_after)
 
-  ending = all_after[finish].to_float()
+  ending = total(all_after[@stage_count()..]).to_float()
   if ending < least_steady_ending { return false }
 
   leeway = max(ending * steady_error, tick_rounding)
   (least, most) = (1.0 - ending - leeway, 1.0 - ending + leeway)
-  for stage in 0..finish {
+  for stage in 0..@stage_count() {
     if all_after[stage] != zero
         and (all[stage] == zero or all_after[stage].over(all[stage]).to_float() > most) {
       return false
