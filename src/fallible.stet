@@ -150,12 +150,8 @@ pub fn Fallible.rates_with_two_ends<T: Arithmetic>(self) -> Rates<T> {
 
 // Whether the outcome has any chance. This only follows the moves, so it's quick and never rounds.
 pub fn Fallible.can_end_in(self, outcome: Outcome) -> Bool {
-  is_entered = entered_stages(@chain)
-  for stage, rate in @ending_rates(outcome) {
-    if is_entered[stage] and rate.is_positive() { return true }
-  }
-
-  false
+  rates = @ending_rates(outcome)
+  entered_stages(@chain).any(stage => rates[stage].is_positive())
 }
 
 // Whether every run has this outcome.
@@ -196,24 +192,22 @@ pub fn Fallible.float_chances(self) -> Split<Wide> {
   Split { success: success.over(either), failure: failure.over(either) }
 }
 
-fn Fallible.time_in_stages<T: Arithmetic>(self) -> List<T> {
-  // No time is spent in a stage that can't be entered, so its loops needn't be solved.
-  var rates = Rates<T>.of(@chain)
-  for stage, is_entered in entered_stages(@chain) {
-    if not is_entered {
-      rates.moves[stage] = [Term { stage: @size(), value: T.whole(1) }]
-    }
-  }
-
-  Solver<T>.new(rates).time_in_stages(rates.start)
+// Returns the mean time spent in each stage that can be entered. The others' loops aren't solved.
+fn Fallible.time_in_stages<T: Arithmetic>(self) -> List<Term<T>> {
+  entered = entered_stages(@chain)
+  rates = Rates<T>.of(@chain).only(entered)
+  times = Solver<T>.new(rates).time_in_stages(rates.start)
+  List.filled_by(entered.size, place => Term { stage: entered[place], value: times[place] })
 }
 
 // An outcome's chance is the time spent in each stage, times the rate at which it ends that way.
-fn Fallible.chance_from<T: Arithmetic>(self, times: [T], outcome: Outcome) -> T {
+fn Fallible.chance_from<T: Arithmetic>(self, times: [Term<T>], outcome: Outcome) -> T {
+  rates = @ending_rates(outcome)
   var chance = T.whole(0)
-  for stage, rate in @ending_rates(outcome) {
+  for time in times {
+    rate = rates[time.stage]
     if rate.is_positive() {
-      chance = chance.plus(times[stage].times(T.from_fraction(rate)))
+      chance = chance.plus(time.value.times(T.from_fraction(rate)))
     }
   }
 

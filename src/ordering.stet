@@ -33,12 +33,17 @@ pub fn forward_order(starts: [Int], stages: [List<Move>]) -> List<Int> {
     .reversed()
 }
 
-// Returns whether a run can get to each stage.
-pub fn entered_stages(chain: Chain) -> List<Bool> {
+// Returns the stages that a run can get to, in order.
+pub fn entered_stages(chain: Chain) -> List<Size> {
   // allow(slow-guard): as above.
-  var is_entered = links_of(chain.stages).reached(chain.start.map(entry => entry.stage))
-  is_entered.truncate(chain.size())
-  is_entered
+  is_entered = links_of(chain.stages).reached(chain.start.map(entry => entry.stage))
+
+  var entered = List<Size>()
+  for stage in 0..chain.size() {
+    if is_entered[stage] { entered.push(stage) }
+  }
+
+  entered
 }
 
 // The finish is the last node.

@@ -4,7 +4,7 @@ import ./arithmetic { Arithmetic }
 import ./chain { Chain }
 import ./fallible { Fallible }
 import ./ordering { entered_stages }
-import ./problem { checked_float }
+import ./problem { checked_float, fits_in_float }
 import ./rates { Rates, Term }
 import ./wide { Wide }
 
@@ -24,9 +24,9 @@ pub fn Pace.of_task(task: Fallible) -> Pace {
 
 fn Pace.new(rates: Rates<Wide>) -> Pace {
   stage_count = rates.stage_count()
-  moves = List.filled_by(stage_count, from => rates.moves[from].filter(move => move.stage != from))
+  moves = List.filled_by(stage_count, from => moves_away(rates, from))
   speeds = moves.map(row => speed_of(row))
-  fastest = speeds.max_by(speed => speed.to_float()) else panic("a chain has a stage")
+  fastest = fastest_of(speeds)
 
   var arrivals = List.filled(stage_count + rates.end_count, List<Term<Wide>>())
   for from, row in moves {
@@ -52,13 +52,21 @@ pub fn Pace.state_size(self) -> Size { @leaving.size }
 // Returns a chain's rates without the stages that no run can enter. Those would add to the cost of
 // each tick, and a fast one would add to their number.
 fn worth_ticking(take rates: Rates<Wide>, chain: Chain) -> Rates<Wide> {
-  is_entered = entered_stages(chain)
-  if not is_entered.has(false) { return rates }
+  entered = entered_stages(chain)
+  if entered.size == chain.size() { return rates }
 
-  // If no float can hold the others' rates, one of those stages has to set the pace after all.
-  entered = rates.only(is_entered)
-  _ = Pace(entered) catch _ { return rates }
-  entered
+  // If no float can hold the entered stages' pace, one of the others has to set it after all.
+  speeds = entered.map(stage => speed_of(moves_away(rates, stage)))
+  if fits_in_float(fastest_of(speeds).to_float()) { rates.only(entered) } else { rates }
+}
+
+// A move back to the same stage changes nothing, so it needs no tick.
+fn moves_away(rates: Rates<Wide>, from: Size) -> List<Term<Wide>> {
+  rates.moves[from].filter(move => move.stage != from)
+}
+
+fn fastest_of(speeds: [Wide]) -> Wide {
+  speeds.max_by(speed => speed.to_float()) else panic("a chain has a stage")
 }
 
 // Adds up the rates by halves. One by one, a hub's would be off by thousands of roundings, and a

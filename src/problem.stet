@@ -90,8 +90,10 @@ pub fn check_elapsed(elapsed: F64) fails Invalid {
   if not (0.0 <= elapsed <= F64.max_value()) { fail :not_an_elapsed_time(elapsed) }
 }
 
-// Returns a number that should be above 0, unless it has overflowed or lost digits to underflow.
+// Whether a number that should be above 0 has neither overflowed nor lost digits to underflow.
+pub fn fits_in_float(number: F64) -> Bool { F64.smallest_normal() <= number <= F64.max_value() }
+
 pub fn checked_float(number: F64) -> F64 fails BeyondFloats {
-  if not (F64.smallest_normal() <= number <= F64.max_value()) { fail BeyondFloats {} }
+  if not fits_in_float(number) { fail BeyondFloats {} }
   number
 }

@@ -29,19 +29,15 @@ pub fn Rates.stage_count(self) -> Size { @moves.size }
 
 pub fn Rates.is_end(self, number: Size) -> Bool { number >= @stage_count() }
 
-// Returns just these stages, in the same order, with the ends after them. They mustn't lead to any
-// of the others.
-pub fn Rates.only(self, is_kept: [Bool]) -> Rates<T> {
-  var kept = List<Size>(), places = List<Size>()
-  for stage, keeps in is_kept {
-    places.push(kept.size)
-    if keeps { kept.push(stage) }
-  }
+// Returns just these stages, with the ends after them. They have to be in order, and mustn't lead
+// to any of the others.
+pub fn Rates.only(take self, kept: [Size]) -> Rates<T> {
+  if kept.size == @stage_count() { return self }
 
-  moves = kept.map(stage => @moves[stage].map(move => Term {
-    ..move,
-    stage: places.get(move.stage) else kept.size + move.stage - places.size,
-  }))
+  var places = List<Size>.filled(@stage_count(), 0)
+  for place, stage in kept { places[stage] = place }
+  for end in 0..@end_count { places.push(kept.size + end) }
 
+  moves = kept.map(stage => @moves[stage].map(move => Term { ..move, stage: places[move.stage] }))
   Rates { start: kept.map(stage => @start[stage]), moves, end_count: @end_count }
 }
