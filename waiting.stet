@@ -7,22 +7,18 @@ import big { Integer }
 import ./src/arithmetic { Arithmetic, total }
 import ./src/chain { Chain }
 import ./src/concurrent { product }
+import ./src/curve { Curve }
 import ./src/equations { has_mean, has_variance }
 import ./src/fallible { Fallible }
 import ./src/fit { fewest_stages, fit }
 import ./src/fraction
 import ./src/given
 import ./src/named
-import ./src/pace { Pace }
-import ./src/problem {
-  check_chance, check_elapsed, check_percent, check_positive, check_size, checked_float,
-}
+import ./src/problem { check_chance, check_positive, check_size, checked_float }
 import ./src/rates { Rates }
 import ./src/ratio { sum }
-import ./src/running
 import ./src/serial
 import ./src/solver
-import ./src/timeline { Timeline }
 import ./src/wide { Wide }
 
 pub type Fraction = fraction.Fraction
@@ -330,15 +326,15 @@ pub fn Wait.chance_by(self, deadline: F64) -> F64 fails Invalid | BeyondFloats {
 
 // The same for several deadlines, in any order, which share their work.
 pub fn Wait.chances_by(self, deadlines: [F64]) -> List<F64> fails Invalid | BeyondFloats {
-  var timeline = Timeline(Pace.of_wait(@chain))
-  deadlines.map(deadline => timeline.at(deadline).finished)
+  var curve = Curve.of_wait(@chain)
+  deadlines.map(deadline => curve.at(deadline).finished)
 }
 
 // Returns the chance of missing the deadline. A tiny one keeps its digits, which
 // `1.0 - chance_by(deadline)` would lose.
 pub fn Wait.chance_after(self, deadline: F64) -> F64 fails Invalid | BeyondFloats {
-  var timeline = Timeline(Pace.of_wait(@chain))
-  timeline.at(deadline).waiting
+  var curve = Curve.of_wait(@chain)
+  curve.at(deadline).waiting
 }
 
 // Returns the time by which `percent` of such waits have finished, so 50.0 gives the median. It has
@@ -350,8 +346,8 @@ pub fn Wait.percentile(self, percent: F64) -> F64 fails Invalid | BeyondFloats {
 
 // The same for several percentiles, in any order, which share their work. It's refused if any is.
 pub fn Wait.percentiles(self, percents: [F64]) -> List<F64> fails Invalid | BeyondFloats {
-  var timeline = Timeline(Pace.of_wait(@chain))
-  percents.map(percent => timeline.percentile(percent))
+  var curve = Curve.of_wait(@chain)
+  percents.map(percent => curve.percentile(percent))
 }
 
 // Returns the chance of finishing within a `further` time, for a wait that's still running after
@@ -363,13 +359,8 @@ pub fn Wait.chance_within(self, further: F64, elapsed: F64) -> F64 fails Invalid
   claim if is_valid and further <= 0.0 { succeeds and result == 0.0 }
   claim if is_valid and further == F64.infinity() { succeeds and result == 1.0 }
 
-  check_elapsed(elapsed)
-  if further.is_nan() { fail Invalid.deadline_is_nan }
-  if further <= 0.0 { return 0.0 }
-  if further == F64.infinity() { return 1.0 }
-
-  var timeline = running.time_left(@chain, elapsed)
-  timeline.at(further).finished
+  var curve = Curve.of_time_left(@chain, elapsed)
+  curve.at(further).finished
 }
 
 // Returns the further time within which `percent` of the runs finish, of those that are still going
@@ -380,12 +371,8 @@ pub fn Wait.percentile_left(self, percent: F64, elapsed: F64) -> F64 fails Inval
   claim (fails Invalid(_)) == not is_valid
   claim if is_valid and percent == 0.0 { succeeds and result == 0.0 }
 
-  check_elapsed(elapsed)
-  check_percent(percent)
-  if percent == 0.0 { return 0.0 }
-
-  var timeline = running.time_left(@chain, elapsed)
-  timeline.percentile(percent)
+  var curve = Curve.of_time_left(@chain, elapsed)
+  curve.percentile(percent)
 }
 
 // Something that takes a random time, and then ends in success or in failure.
@@ -550,16 +537,9 @@ pub fn Task.chance_by(self, outcome: Outcome, deadline: F64) -> F64 fails Invali
 // The same for several deadlines, in any order, which share their work.
 pub fn Task.chances_by(self, outcome: Outcome, deadlines: [F64]) -> List<F64>
     fails Invalid | BeyondFloats {
-  // It's only made if a deadline needs it, since it refuses a rate that no float can hold.
-  var timeline: Timeline? = none
+  var curve = Curve.of_task(@fallible)
   deadlines.map(deadline => {
-    if deadline.is_nan() { fail Invalid.deadline_is_nan }
-    if deadline <= 0.0 { return 0.0 }
-    if deadline == F64.infinity() { return @float_chance(outcome) }
-
-    var made = timeline.take() else Timeline(Pace.of_task(@fallible))
-    chances = made.at(deadline)
-    timeline = made
+    chances = curve.at(deadline)
     match outcome {
       :success => chances.finished
       :failure => chances.failed

@@ -4,7 +4,7 @@
 import ./ladder { Ladder, longest_climb }
 import ./pace { Pace }
 import ./poisson
-import ./problem { BeyondFloats, Invalid, check_percent, checked_float }
+import ./problem { BeyondFloats, checked_float }
 import ./ticker { Chances, Ticker }
 import ./wide { Wide }
 
@@ -65,18 +65,16 @@ pub fn Timeline.state_at(edit self, time: F64) -> List<F64>? {
   @ladder.climb_for(@ticker, mean)
 }
 
-// A task's deadline mustn't be infinite, since it takes the solver to say how a task ends.
-pub fn Timeline.at(edit self, deadline: F64) -> Chances {
-  if deadline.is_nan() { fail Invalid.deadline_is_nan }
-  if deadline <= 0.0 { return Chances { finished: 0.0, waiting: 1.0 } }
-  if deadline == F64.infinity() { return Chances { finished: 1.0, waiting: 0.0 } }
-  @after_ticks(deadline * @ticker.rate)
+pub fn Timeline.at(edit self, time: F64) -> Chances {
+  proved require 0.0 < time <= F64.max_value()
+
+  @after_ticks(time * @ticker.rate)
 }
 
 // Returns the time by which the chance of having finished is `percent` in 100.
 pub fn Timeline.percentile(edit self, percent: F64) -> F64 {
-  check_percent(percent)
-  if percent == 0.0 { return 0.0 }
+  proved require 0.0 < percent < 100.0
+
   if percent < least_percent { fail BeyondFloats {} }
 
   // The steps are small, since each tick that's past the answer is wasted work.
