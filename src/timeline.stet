@@ -77,6 +77,13 @@ pub fn Timeline.percentile(edit self, percent: F64) -> F64 {
 
   if percent < least_percent { fail BeyondFloats {} }
 
+  mean = @ticks_to_reach(percent)
+  if @is_level_at(mean, percent) { fail BeyondFloats {} }
+  checked_float(mean / @ticker.rate)
+}
+
+// Returns how many ticks are expected by the time that the chance reaches the percent.
+fn Timeline.ticks_to_reach(edit self, percent: F64) -> F64 {
   // The steps are small, since each tick that's past the answer is wasted work.
   var early = 0.0, late = 1.0
   while @excess(late, percent) < 0.0 { (early, late) = (late, late * 1.25) }
@@ -88,18 +95,23 @@ pub fn Timeline.percentile(edit self, percent: F64) -> F64 {
     if @excess(F64.from_bits(middle), percent) >= 0.0 { high = middle } else { low = middle }
   }
 
-  // Where the curve is level, that may be where rounding crossed the percent. The true time is only
-  // sure to lie between two that are on either side of it by more than rounding.
-  found = F64.from_bits(high)
-  rounding = least_rounding
-    + rounding_per_tick * (@rounded_ticks + min(found, F64(@history.size)))
-    + min(percent_rounding / (100.0 - percent), most_percent_rounding)
-  if @excess(found / (1.0 + percentile_error), percent) >= -rounding
-      or @excess(found * (1.0 + percentile_error), percent) <= rounding {
-    fail BeyondFloats {}
-  }
+  F64.from_bits(high)
+}
 
-  checked_float(found / @ticker.rate)
+// Whether the curve is so level here that it may be rounding that crossed the percent. The true
+// time is only sure to lie between two that are on either side of the percent by more than
+// rounding.
+fn Timeline.is_level_at(edit self, mean: F64, percent: F64) -> Bool {
+  rounding = @rounding_at(mean, percent)
+  @excess(mean / (1.0 + percentile_error), percent) >= -rounding
+    or @excess(mean * (1.0 + percentile_error), percent) <= rounding
+}
+
+// Returns how far rounding may have moved the `excess`.
+fn Timeline.rounding_at(self, mean: F64, percent: F64) -> F64 {
+  least_rounding
+    + rounding_per_tick * (@rounded_ticks + min(mean, F64(@history.size)))
+    + min(percent_rounding / (100.0 - percent), most_percent_rounding)
 }
 
 // Returns how far past the percent the wait is when `mean` ticks are expected, which is below 0 if
