@@ -6,7 +6,7 @@
 import ./chain { Chain, Entry, Move, is_certain, total_chance, ways_in }
 import ./fallible { Fallible, Outcome }
 import ./fraction { Fraction }
-import ./ordering { forward_order, renumber }
+import ./ordering { ordered_chain }
 import ./rates { Rates }
 import ./solver { Solver }
 import ./ways { moved, total_of_moved }
@@ -42,12 +42,9 @@ pub fn duration_given(task: Fallible, outcome: Outcome) -> Chain {
       .map(entry => Entry { ..entry, chance: entry.chance.mul(chances[entry.stage]) })
   )
 
-  order = forward_order(start.map(entry => entry.stage), stages) catch _ {
+  ordered_chain(start, stages, kept: :entered) catch _ {
     panic("a stage is only entered if it can lead to the outcome")
   }
-
-  if order.size > finish { panic("no stage is in the order twice") }
-  renumber(start, stages, order)
 }
 
 // Scales the chances so that they add up to 1.

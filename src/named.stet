@@ -2,7 +2,7 @@
 
 import ./chain { Chain, Entry, Move, total_chance }
 import ./fraction { Fraction }
-import ./ordering { TrappedAt, forward_order, renumber }
+import ./ordering { TrappedAt, ordered_chain }
 import ./problem { Invalid, Trapped, check_chance }
 
 // The chance of going to the stage that has this name.
@@ -26,12 +26,9 @@ pub fn to_chain(start: [Branch], stages: [Stage]) -> Chain fails Invalid | Trapp
   if certainty != Fraction(1) { fail Invalid.start_is_not_one(certainty) }
 
   moves = stages.map(stage => moves_of(stage, numbers))
-  order = forward_order(entries.map(entry => entry.stage), moves) catch TrappedAt(trap) {
+  ordered_chain(entries, moves, kept: :entered) catch TrappedAt(trap) {
     fail Trapped { stage: stages[trap.stage].name }
   }
-
-  if order.size > stages.size { panic("no stage is in the order twice") }
-  renumber(entries, moves, order)
 }
 
 // Looks up the branches' stages, and leaves out those that are never taken. Branches to the same

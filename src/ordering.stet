@@ -7,10 +7,30 @@ import ./ways { total_ignores_stages }
 
 pub data TrappedAt { stage: Size }
 
+// Which stages a chain keeps: all of them, or just those that a run can enter.
+pub type Kept = all | entered
+
+pub fn ordered_chain(start: [Entry], stages: [List<Move>], kept: Kept) -> Chain fails TrappedAt {
+  proved require is_certain(start)
+
+  claim if succeeds { result.size() <= stages.size }
+  claim if succeeds and kept is :all { result.size() == stages.size }
+
+  starts = match kept {
+    :all => List<Int>.filled_by(stages.size, stage => stage)
+    :entered => start.map(entry => Int(entry.stage))
+  }
+
+  order = forward_order(starts, stages)
+  if order.size > stages.size { panic("no stage is in the order twice") }
+  if kept is :all and order.size < stages.size { panic("every stage is in the order") }
+  renumber(start, stages, order)
+}
+
 // Returns the stages that the `starts` lead to, in an order where each has a move to a later one or
 // to the finish. Only a move that's part of a loop goes backward, which keeps the solver's work
 // small.
-pub fn forward_order(starts: [Int], stages: [List<Move>]) -> List<Int> {
+fn forward_order(starts: [Int], stages: [List<Move>]) -> List<Int> {
   finish = stages.size
   links = links_of(stages)
 
@@ -59,7 +79,7 @@ fn links_of(stages: [List<Move>]) -> Graph {
 }
 
 // Keeps just the stages in `order`, and numbers them by their places in it.
-pub fn renumber(start: [Entry], stages: [List<Move>], order: [Int]) -> Chain {
+fn renumber(start: [Entry], stages: [List<Move>], order: [Int]) -> Chain {
   proved require is_certain(start)
 
   claim result.size() == order.size

@@ -6,7 +6,7 @@ part proofs/sequence
 import ./chain { Chain, Entry, Move, is_certain, leads_on, surely, ways_in, ways_out }
 import ./equations { are_times, balances, from_start, has_mean }
 import ./fraction { Fraction }
-import ./ordering { forward_order, renumber }
+import ./ordering { ordered_chain }
 import ./ratio { Ratio, associates, distributes, identities, regroups, sum, whole }
 import ./ways {
   Way, at, moved, total_ignores_stages, total_of_joined, total_of_moved, total_of_one, total_weight,
@@ -95,14 +95,11 @@ pub fn repeat(attempt: Chain, failures: [Fraction], pause: read Chain?) -> Chain
     stages.push(redirect(moves, attempt.size(), offset, exits))
   }
 
-  // A stage that can only fail now only leads back, so the stages need new numbers. The search
-  // starts from all of them, since those that are never entered still count.
-  order = forward_order(List.filled_by(finish, stage => stage), stages) catch _ {
+  // A stage that can only fail now only leads back, so the stages need new numbers. Those that are
+  // never entered still count.
+  ordered_chain(start, stages, kept: :all) catch _ {
     panic("every stage leads to success or to a new attempt")
   }
-
-  if order.size != finish { panic("each stage is in the order once") }
-  renumber(start, stages, order)
 }
 
 // Repeats the attempt until one succeeds or `count` have been made.
