@@ -26,12 +26,12 @@ pub fn sequence(parts: [read Chain]) -> Chain {
   var layout = Layout { stages: [], finish: parts.sum(part => part.size()) }
   for index, part in parts {
     invariant layout.stages.size == parts[..index].sum(each => each.size())
-    invariant holds_parts(layout.stages, parts, index)
+    invariant layout.is_ordered() and holds_parts(layout.stages, parts, index)
 
     after = layout.stages.size + part.size()
     exits = if index + 1 < parts.size { start_at(parts[index + 1], after) } else { surely(after) }
     prove ways_in(exits) == entrance(parts, index + 1)
-    layout.add(part, exits)
+    layout.add(part, :same(exits))
   }
 
   Chain(parts[0].start, take layout.stages)
@@ -52,28 +52,26 @@ pub fn stoppable_sequence(parts: [read Chain], onward: [List<Fraction>]) -> Chai
   var layout = Layout { stages: [], finish }
   for index, chances in onward {
     invariant layout.stages.size == parts[..index].sum(each => each.size())
+    invariant layout.is_ordered()
 
     next = start_at(parts[index + 1], layout.stages.size + parts[index].size())
-    layout.add_stoppable(parts[index], chances, next)
+    layout.add(parts[index], :by_stage(chances, next))
   }
 
-  layout.add(parts[onward.size], surely(finish))
+  layout.add(parts[onward.size], :same(surely(finish)))
   Chain(parts[0].start, take layout.stages)
 }
 
-// Repeats the attempt until one succeeds. The pause is laid out first, so that it leads on to the
-// attempt and only a failure goes back.
+// Repeats the attempt until one succeeds. It doesn't call `repeat`, which only checks as it runs
+// that every stage leads to the finish. Here a stage that can fail can also succeed, so that's
+// proved.
 pub fn retry(attempt: Chain, failure: Fraction, pause: read Chain?) -> Chain {
   require Fraction(1).sub(failure).is_positive()
 
   claim result.size() == attempt.size() + size_of(pause)
 
-  start = start_at(attempt, size_of(pause))
-  var layout = Layout { stages: [], finish: attempt.size() + size_of(pause) }
-  if pause is some(part) { layout.add(part, start) }
-
-  again = if pause is some(part) { part.start } else { attempt.start }
-  layout.add(attempt, going_on(failure, again, layout.finish))
+  exits = going_on(failure, after_failure(attempt, pause), attempt.size() + size_of(pause))
+  (start, layout) = lay_out_loop(attempt, :same(exits), pause)
   Chain(start, take layout.stages)
 }
 
@@ -82,24 +80,28 @@ pub fn retry(attempt: Chain, failure: Fraction, pause: read Chain?) -> Chain {
 pub fn repeat(attempt: Chain, failures: [Fraction], pause: read Chain?) -> Chain {
   claim result.size() == attempt.size() + size_of(pause)
 
-  (offset, finish) = (size_of(pause), attempt.size() + size_of(pause))
-  start = start_at(attempt, offset)
-  var stages = List<List<Move>>()
-  if pause is some(part) {
-    stages = part.stages.map(moves => redirect(moves, offset, 0, start))
-  }
-
-  again = if pause is some(part) { part.start } else { attempt.start }
-  for stage, moves in attempt.stages {
-    exits = exits_of(moves, attempt.size(), failures[stage], again, finish)
-    stages.push(redirect(moves, attempt.size(), offset, exits))
-  }
+  (start, layout) = lay_out_loop(attempt, :by_stage(failures, after_failure(attempt, pause)), pause)
 
   // A stage that can only fail now only leads back, so the stages need new numbers. Those that are
   // never entered still count.
-  ordered_chain(start, stages, kept: :all) catch _ {
+  ordered_chain(start, layout.stages, kept: :all) catch _ {
     panic("every stage leads to success or to a new attempt")
   }
+}
+
+// Returns a loop's start and its stages. The pause is laid out first, so that it leads on to the
+// attempt and only a failure goes back.
+fn lay_out_loop(attempt: Chain, exits: Exits, pause: read Chain?) -> (List<Entry>, Layout) {
+  start = start_at(attempt, size_of(pause))
+  var layout = Layout { stages: [], finish: attempt.size() + size_of(pause) }
+  if pause is some(part) { layout.add(part, :same(start)) }
+  layout.add(attempt, exits)
+  (start, layout)
+}
+
+// A failure goes back to whichever part of the loop is laid out first.
+fn after_failure(attempt: Chain, pause: read Chain?) -> [Entry] {
+  if pause is some(part) { part.start } else { attempt.start }
 }
 
 // Repeats the attempt until one succeeds or `count` have been made.
@@ -113,15 +115,18 @@ pub fn retry_up_to(count: Size, attempt: Chain, failure: Fraction, pause: read C
   var layout = Layout { stages: [], finish }
   for made in 0..count - 1 {
     invariant layout.stages.size == made * round and layout.finish == finish
+    invariant layout.is_ordered()
 
     after = layout.stages.size + attempt.size()
     again = if pause is some(part) { start_at(part, after) } else { start_at(attempt, after) }
     exits = going_on(failure, again, finish)
-    layout.add(attempt, exits)
-    if pause is some(part) { layout.add(part, start_at(attempt, after + part.size())) }
+    layout.add(attempt, :same(exits))
+    if pause is some(part) {
+      layout.add(part, :same(start_at(attempt, after + part.size())))
+    }
   }
 
-  layout.add(attempt, surely(finish))
+  layout.add(attempt, :same(surely(finish)))
   Chain(attempt.start, take layout.stages)
 }
 
@@ -129,50 +134,61 @@ pub fn size_of(pause: read Chain?) -> Size {
   if pause is some(part) { part.size() } else { 0 }
 }
 
+// Where a part's runs go when it would have finished. Either every stage has the `same` exits, or
+// each has its own chance of going on to the entries, and otherwise finishes the whole.
+type Exits = same([Entry]) | by_stage([Fraction], [Entry])
+
+// Whether the exits stay in the chain, and each stage has one that goes past the part's `end`.
+spec fn Exits.lead_on(self, end: Int, finish: Int) -> Bool {
+  match self {
+    :same(exits) => (every exit in exits { exit.stage <= finish })
+      and any exit in exits { exit.stage >= end }
+    :by_stage(_, next) => next.size > 0 and every entry in next { end <= entry.stage <= finish }
+  }
+}
+
 // The first stages of a chain that will have `finish` of them.
 type Layout { stages: List<List<Move>>, finish: Size }
-  claim every stage, moves in @stages { leads_on(moves, stage, @finish) }
+
+// This is what a Chain needs of its stages.
+spec fn Layout.is_ordered(self) -> Bool {
+  every stage, moves in @stages { leads_on(moves, stage, @finish) }
+}
 
 // Adds a part's stages, which take one of the exits where the part would have finished.
-fn Layout.add(edit self, part: Chain, exits: [Entry]) {
-  proved require every exit in exits { exit.stage <= @finish }
-  proved require any exit in exits { exit.stage >= @stages.size + part.size() }
+fn Layout.add(edit self, part: Chain, exits: Exits) {
+  spec stays_ordered =
+    (old self).is_ordered() and exits.lead_on(old @stages.size + part.size(), old @finish)
 
   claim @stages.size == old @stages.size + part.size() and @finish == old @finish
   claim every i, moves in old @stages { @stages[i] == moves }
-  claim holds_part(@stages, old @stages.size, part, ways_in(exits))
+  claim if stays_ordered { @is_ordered() }
+  claim if exits is :same(entries) {
+    holds_part(@stages, old @stages.size, part, ways_in(entries))
+  }
 
-  offset = @stages.size
+  (size, offset) = (part.size(), @stages.size)
   for stage, moves in part.stages {
     invariant @stages.size == offset + stage and @finish == old @finish
 
     // Every stage so far leads on, and those of this part are as `holds_part` wants them.
-    invariant every done, row in @stages { leads_on(row, done, @finish) }
-    invariant every i in 0..stage {
-      ways_out(@stages[offset + i])
-        == redirected(ways_out(part.stages[i]), part.size(), offset, ways_in(exits))
+    invariant if stays_ordered { @is_ordered() }
+    invariant if exits is :same(entries) {
+      every i in 0..stage {
+        ways_out(@stages[offset + i])
+          == redirected(ways_out(part.stages[i]), size, offset, ways_in(entries))
+      }
     }
 
-    @stages.push(redirect(moves, part.size(), offset, exits))
-  }
-}
+    placed = match exits {
+      :same(entries) => redirect(moves, size, offset, entries)
+      :by_stage(onward, next) =>
+        redirect(moves, size, offset, exits_of(moves, size, onward[stage], next, @finish))
+    }
 
-// Adds a part's stages, each of which has its own chance of going on to `next` where the part would
-// have finished.
-fn Layout.add_stoppable(edit self, part: Chain, onward: [Fraction], next: [Entry]) {
-  proved require next.size > 0
-    and every entry in next { @stages.size + part.size() <= entry.stage <= @finish }
-
-  claim @stages.size == old @stages.size + part.size() and @finish == old @finish
-
-  offset = @stages.size
-  for stage, moves in part.stages {
-    exits = exits_of(moves, part.size(), onward[stage], next, @finish)
-    prove every exit in exits { offset + part.size() <= exit.stage <= @finish }
-    redirected_moves = redirect(moves, part.size(), offset, exits)
-    prove leads_on(moves, stage, part.size())
-    prove leads_on(redirected_moves, offset + stage, @finish)
-    @stages.push(redirected_moves)
+    prove leads_on(moves, stage, size)
+    prove if stays_ordered { leads_on(placed, offset + stage, @finish) }
+    @stages.push(placed)
   }
 }
 
