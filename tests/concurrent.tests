@@ -3,7 +3,8 @@ import waiting {
   retry, step, win_chances,
 }
 
-import ./model { Drawn, agree }
+import ./helpers { agree }
+import ./model { Drawn }
 
 type Small = Int where 1 <= it <= 6
 

@@ -1,6 +1,7 @@
 import waiting { BeyondFloats, Fraction, Invalid, erlang, exponential, parallel, race, sequence }
 
-import ./model { Drawn, agree, float, power_of_ten }
+import ./helpers { agree, float, poisson_chance, power_of_ten }
+import ./model { Drawn }
 
 type Tenths = Int where 1 <= it <= 400
 
@@ -17,7 +18,7 @@ test "a row of stages is done when that many events have happened" {
 
   var fewer = 0.0, enough = 0.0
   for events in 0..3000 {
-    chance = (F64(events) * time.ln() - time - F64(events + 1).ln_gamma()).exp()
+    chance = poisson_chance(events, time)
     if events < stages { fewer += chance } else { enough += chance }
   }
 

@@ -4,7 +4,7 @@ import waiting {
   BeyondFloats, Fraction, Wait, erlang, exponential, float_win_chances, parallel, retry,
 }
 
-import ./model { agree, float, power_of_ten }
+import ./helpers { agree, float, power_of_ten }
 
 const exponents = [-330, -300, -150, -70, -17, 0, 3, 40, 150, 300, 330]
 

@@ -3,7 +3,8 @@ import waiting {
   win_chances,
 }
 
-import ./model { Drawn, agree, float, power_of_ten }
+import ./helpers { agree, float, power_of_ten }
+import ./model { Drawn }
 
 test "the float answers agree with the exact ones" (a: Drawn, b: Drawn) {
   both = [a.wait(), b.wait()]

@@ -6,7 +6,7 @@ import waiting {
   sequence,
 }
 
-import ./model { agree, float, power_of_ten }
+import ./helpers { agree, float, poisson_chance, power_of_ten }
 
 fn retried(spread: Int, failure: Fraction) -> Wait {
   retry(waiting.step(Fraction(100), Fraction(spread)), failure)
@@ -152,7 +152,7 @@ fn Question.running_above(self, level: Fraction, time: F64) -> F64 {
       running = running.mul(Fraction(@failure, 20))
     }
 
-    terms.push(weight * (F64(events) * time.ln() - time - F64(events + 1).ln_gamma()).exp())
+    terms.push(weight * poisson_chance(events, time))
   }
 
   math.sum(terms)

@@ -1,5 +1,7 @@
 // The stage limit, at each call that has one.
-import waiting { Branch, Fraction, Stage, Task, TooManyStages, Wait }
+import waiting { Branch, Fraction, Stage, Task, TooManyStages }
+
+import ./helpers { row }
 
 type Call =
   | erlang
@@ -18,8 +20,6 @@ type Call =
   | with_fallbacks
   | repeat
   | repeat_up_to
-
-fn row(stages: Int) -> Wait { waiting.erlang(stages, Fraction(1), stage_limit: stages) }
 
 // A task that never fails, or that always does. What follows it counts, even if it's never reached.
 fn task(stages: Int, failure: Int) -> Task { waiting.task(row(stages), Fraction(failure)) }

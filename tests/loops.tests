@@ -1,7 +1,7 @@
 // Large loops with few links, which have to be solved well within a test's time limit.
 import waiting { Branch, Fraction, Stage, erlang, network, parallel, retry }
 
-import ./model { agree }
+import ./helpers { agree }
 
 test "a dispatcher that hands work to any of 2,000 handlers has its mean" {
   count = 2_000

@@ -1,7 +1,7 @@
 // What a caller sees when it prints a refusal.
 import waiting { Branch, Fraction, Stage, exponential, network, retry, sequence }
 
-import ./model { power_of_ten }
+import ./helpers { power_of_ten }
 
 fn refusal<T, E: Shown>(call: fn() -> T fails E) -> Text {
   _ = call() catch e { return "{e}" }

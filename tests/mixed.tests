@@ -1,7 +1,7 @@
 // Races, float answers and deadlines, on waits of every kind.
 import waiting { Fraction, Wait, exponential, float_win_chances, parallel, race, win_chances }
 
-import ./model { agree, float }
+import ./helpers { agree, float }
 import ./recipe { Recipe, every_kind }
 
 fn expect_a_winner(entrants: [Wait]) {

@@ -85,15 +85,3 @@ pub fn Drawn.moments(self, count: Int) -> List<Fraction> {
 
   found
 }
-
-pub fn float(number: Fraction) -> F64 { number.to_float() else panic("it fits in a float") }
-
-// Whether two numbers agree to this many digits, however small they are.
-pub fn agree(found: F64, expected: F64, digits: Int) -> Bool {
-  found.is_near(expected, expected.abs() * (10.0).powi(-digits))
-}
-
-pub fn power_of_ten(exponent: Int) -> Fraction {
-  power = Fraction.from_big(Fraction(10).numerator.pow(exponent.abs()), Fraction(1).numerator)
-  if exponent < 0 { Fraction(1).div(power) } else { power }
-}

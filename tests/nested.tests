@@ -3,7 +3,7 @@ import waiting {
   Fraction, Invalid, Outcome, Task, Trapped, exponential, repeat, win_chances, with_timeout,
 }
 
-import ./model { agree, float }
+import ./helpers { agree, float }
 import ./plan { Plan, Twins, every_nesting }
 
 fn expect_same_answers(twins: Twins) {

@@ -4,7 +4,7 @@ import waiting {
   repeat_up_to, retry, task, with_timeout,
 }
 
-import ./model { agree, float, power_of_ten }
+import ./helpers { agree, float, poisson_chance, power_of_ten }
 
 test "a past deadline has no chance and an endless one has the overall chance, at any rate" {
   made = task(exponential(power_of_ten(each(-400, 0, 400))), Fraction(1, 4))
@@ -36,9 +36,7 @@ test "a tiny chance of either outcome keeps its digits, by an early deadline or 
 test "a failure that takes 14 stages has its digits long before it's likely" {
   made = repeat_up_to(7, task(erlang(2, Fraction(1)), Fraction(1, 3)))
   var enough = 0.0
-  for events in 14..40 {
-    enough += (F64(events) * (0.4).ln() - 0.4 - F64(events + 1).ln_gamma()).exp()
-  }
+  for events in 14..40 { enough += poisson_chance(events, 0.4) }
 
   expect agree(made.chance_by(:failure, 0.4), enough / 2187.0, 12)
 }

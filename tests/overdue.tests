@@ -4,7 +4,8 @@ import waiting {
   step, task, with_fallbacks,
 }
 
-import ./model { Drawn, agree, float, power_of_ten }
+import ./helpers { agree, float, power_of_ten }
+import ./model { Drawn }
 import ./recipe { every_kind }
 
 // A row of stages of rate 1 is in each stage with the chance of that many events, given that there

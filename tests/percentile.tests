@@ -1,6 +1,7 @@
 import waiting { BeyondFloats, Fraction, Invalid, erlang, exponential }
 
-import ./model { Drawn, agree, power_of_ten }
+import ./helpers { agree, power_of_ten }
+import ./model { Drawn }
 
 type Tenths = Int where 1 <= it <= 999
 

@@ -2,7 +2,7 @@
 // with the package.
 import waiting { Fraction, Outcome }
 
-import ./model { float }
+import ./helpers { float }
 
 // `rates[i][j]` is the rate from stage i to stage j. Two more columns are for success and failure.
 pub data Plain { start: List<Fraction>, rates: List<List<Fraction>> }

@@ -1,6 +1,7 @@
 // Tasks of every kind, for tests to draw. Each is built twice: by the package, and plainly.
-import waiting { Branch, Fraction, Stage, Task, TooManyStages, Trapped, Wait }
+import waiting { Fraction, Stage, Task, TooManyStages, Trapped, Wait }
 
+import ./helpers { branch }
 import ./plain { Plain }
 
 type Speed = Int where 1 <= it <= 3
@@ -111,8 +112,6 @@ fn Timing.wait(self) -> Wait {
     )
   }
 }
-
-fn branch(to: Str, thirds: Int) -> Branch { Branch { to, chance: Fraction(thirds, 3) } }
 
 fn Timing.plain(self) -> Plain {
   match @shape {

@@ -1,6 +1,7 @@
 // Waits of every kind, for tests to draw.
 import waiting { Fraction, TooManyStages, Wait }
 
+import ./helpers { branch }
 import ./model { Drawn }
 
 type Small = Int where 1 <= it <= 3
@@ -80,8 +81,4 @@ pub fn every_kind() -> List<Wait> {
   ]
 
   simple + Combination.all.map(how => how.of(looping, narrow, Fraction(2, 5)))
-}
-
-fn branch(to: Str, thirds: Int) -> waiting.Branch {
-  waiting.Branch { to, chance: Fraction(thirds, 3) }
 }

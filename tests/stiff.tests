@@ -1,7 +1,8 @@
 // Waits whose stages have very different rates.
 import waiting { BeyondFloats, Fraction, erlang, exponential, parallel, race, retry, sequence }
 
-import ./model { Drawn, agree, float, power_of_ten }
+import ./helpers { agree, float, power_of_ten }
+import ./model { Drawn }
 
 test "a fast stage and a slow one follow their formula" {
   exponent = each(3, 6, 12, 40)

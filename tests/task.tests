@@ -4,7 +4,7 @@ import waiting {
   repeat_up_to, retry, task, with_fallbacks, with_timeout,
 }
 
-import ./model { agree, float, power_of_ten }
+import ./helpers { agree, float, power_of_ten }
 import ./recipe { Recipe }
 
 type Fifths = Int where 0 <= it <= 5

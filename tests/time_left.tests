@@ -3,12 +3,11 @@ import waiting {
   repeat_up_to, retry, sequence, task, with_timeout,
 }
 
-import ./model { Drawn, agree, float, power_of_ten }
+import ./helpers { agree, float, power_of_ten, step }
+import ./model { Drawn }
 import ./recipe { Recipe, every_kind }
 
 type Tenths = Int where 1 <= it <= 999
-
-fn step(mean: Int, spread: Int) -> Wait { waiting.step(Fraction(mean), Fraction(spread)) }
 
 fn two_stages() -> Wait { erlang(2, Fraction(1)) }
 

@@ -4,7 +4,7 @@ import waiting {
   task, with_fallbacks,
 }
 
-import ./model { agree, power_of_ten }
+import ./helpers { agree, power_of_ten }
 import ./plan { Plan }
 import ./recipe { Recipe }
 

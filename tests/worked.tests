@@ -1,15 +1,11 @@
 // Tasks whose answers were worked out elsewhere.
 import waiting {
-  Branch, Fraction, Invalid, Outcome, Stage, Task, TooManyStages, Trapped, Wait, erlang,
-  exponential, in_order, network, race, repeat, retry, repeat_up_to, sequence, task, with_fallbacks,
+  Branch, Fraction, Invalid, Outcome, Stage, Task, TooManyStages, Trapped, Wait, exponential,
+  in_order, network, race, repeat, retry, repeat_up_to, sequence, task, with_fallbacks,
   with_timeout,
 }
 
-import ./model { agree, power_of_ten }
-
-fn row(stages: Int) -> Wait { erlang(stages, Fraction(1)) }
-
-fn step(mean: Int, spread: Int) -> Wait { waiting.step(Fraction(mean), Fraction(spread)) }
+import ./helpers { agree, power_of_ten, row, step }
 
 fn sure(wait: Wait) -> Task { task(wait, Fraction(0)) }
 
