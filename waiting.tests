@@ -1,4 +1,4 @@
-import ./tests/recipe { Recipe, every_kind }
+import ./tests/wait_recipe { WaitRecipe, every_kind }
 
 type Small = Int where 1 <= it <= 12
 
@@ -68,7 +68,7 @@ fn expect_first_step_equations(wait: Wait) {
   expect wait.variance() == moments[1].sub(moments[0].mul(moments[0]))
 }
 
-test "a random wait's moments meet the first-step equations" (recipe: Recipe) {
+test "a random wait's moments meet the first-step equations" (recipe: WaitRecipe) {
   expect_first_step_equations(recipe.wait())
 }
 

@@ -4,7 +4,7 @@ import waiting {
 }
 
 import ./helpers { agree }
-import ./model { Drawn }
+import ./wait_model { Drawn }
 
 type Small = Int where 1 <= it <= 6
 

@@ -1,7 +1,7 @@
 import waiting { BeyondFloats, Fraction, Invalid, erlang, exponential, parallel, race, sequence }
 
 import ./helpers { agree, float, poisson_chance, power_of_ten }
-import ./model { Drawn }
+import ./wait_model { Drawn }
 
 type Tenths = Int where 1 <= it <= 400
 

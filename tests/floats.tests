@@ -4,7 +4,7 @@ import waiting {
 }
 
 import ./helpers { agree, float, power_of_ten }
-import ./model { Drawn }
+import ./wait_model { Drawn }
 
 test "the float answers agree with the exact ones" (a: Drawn, b: Drawn) {
   both = [a.wait(), b.wait()]

@@ -2,7 +2,7 @@
 import waiting { Fraction, Wait, exponential, float_win_chances, parallel, race, win_chances }
 
 import ./helpers { agree, float }
-import ./recipe { Recipe, every_kind }
+import ./wait_recipe { WaitRecipe, every_kind }
 
 fn expect_a_winner(entrants: [Wait]) {
   chances = win_chances(entrants)
@@ -47,9 +47,9 @@ fn expect_true_floats(wait: Wait) {
   }
 }
 
-test "a random wait races fairly" (recipe: Recipe) { expect_fair_race(recipe.wait()) }
+test "a random wait races fairly" (recipe: WaitRecipe) { expect_fair_race(recipe.wait()) }
 
-test "a random wait's float answers agree with its exact ones" (recipe: Recipe) {
+test "a random wait's float answers agree with its exact ones" (recipe: WaitRecipe) {
   expect_true_floats(recipe.wait())
 }
 

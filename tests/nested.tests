@@ -4,7 +4,7 @@ import waiting {
 }
 
 import ./helpers { agree, float }
-import ./plan { Plan, Twins, every_nesting }
+import ./task_recipe { TaskRecipe, Twins, every_nesting }
 
 fn expect_same_answers(twins: Twins) {
   (task, plain) = (twins.task, twins.plain)
@@ -76,24 +76,24 @@ fn expect_same_deadlines(twins: Twins) {
   }
 }
 
-test "a random task meets deadlines as its plain version does" (plan: Plan) {
-  expect_same_deadlines(plan.build())
+test "a random task meets deadlines as its plain version does" (recipe: TaskRecipe) {
+  expect_same_deadlines(recipe.build())
 }
 
 test "each nesting meets deadlines as its plain version does" {
   for twins in every_nesting() { expect_same_deadlines(twins) }
 }
 
-test "a random task's outcomes make up the whole of it" (plan: Plan) {
-  expect_outcomes_add_up(plan.build().task)
+test "a random task's outcomes make up the whole of it" (recipe: TaskRecipe) {
+  expect_outcomes_add_up(recipe.build().task)
 }
 
-test "a random task's successes are an ordinary wait" (plan: Plan) {
-  expect_successes_race_fairly(plan.build().task)
+test "a random task's successes are an ordinary wait" (recipe: TaskRecipe) {
+  expect_successes_race_fairly(recipe.build().task)
 }
 
-test "a random task has the answers of its plain version" (plan: Plan) {
-  expect_same_answers(plan.build())
+test "a random task has the answers of its plain version" (recipe: TaskRecipe) {
+  expect_same_answers(recipe.build())
 }
 
 test "each way of building nests in each other way" {

@@ -1,6 +1,6 @@
 import waiting { Branch, Fraction, Invalid, Stage, TooManyStages, Trapped, network }
 
-import ./model { Drawn, DrawnStage, Weight }
+import ./wait_model { Drawn, DrawnStage, Weight }
 
 fn stage(name: Str, next: [Str]) -> Stage {
   branches = next.map(to => Branch { to, chance: Fraction(1, next.size) })

@@ -5,8 +5,8 @@ import waiting {
 }
 
 import ./helpers { agree, float, power_of_ten }
-import ./model { Drawn }
-import ./recipe { every_kind }
+import ./wait_model { Drawn }
+import ./wait_recipe { every_kind }
 
 // A row of stages of rate 1 is in each stage with the chance of that many events, given that there
 // have been too few to finish.

@@ -1,7 +1,7 @@
 import waiting { BeyondFloats, Fraction, Invalid, erlang, exponential }
 
 import ./helpers { agree, power_of_ten }
-import ./model { Drawn }
+import ./wait_model { Drawn }
 
 type Tenths = Int where 1 <= it <= 999
 

@@ -3,11 +3,11 @@ import waiting {
   parallel, race, retry, retry_up_to, sequence,
 }
 
-import ./model { Drawn }
-import ./recipe { Recipe, every_kind }
+import ./wait_model { Drawn }
+import ./wait_recipe { WaitRecipe, every_kind }
 
 type Parts = List<Drawn> where 1 <= it.size <= 4
-type Recipes = List<Recipe> where 1 <= it.size <= 8
+type Recipes = List<WaitRecipe> where 1 <= it.size <= 8
 type Fifths = Int where 0 <= it <= 5
 type Attempts = Int where 1 <= it <= 4
 

@@ -2,7 +2,7 @@
 import waiting { BeyondFloats, Fraction, erlang, exponential, parallel, race, retry, sequence }
 
 import ./helpers { agree, float, power_of_ten }
-import ./model { Drawn }
+import ./wait_model { Drawn }
 
 test "a fast stage and a slow one follow their formula" {
   exponent = each(3, 6, 12, 40)

@@ -5,12 +5,12 @@ import waiting {
 }
 
 import ./helpers { agree, float, power_of_ten }
-import ./recipe { Recipe }
+import ./wait_recipe { WaitRecipe }
 
 type Fifths = Int where 0 <= it <= 5
 
 test "a task has its wait's stages and times, and the chance that it was given" (
-  recipe: Recipe,
+  recipe: WaitRecipe,
   fifths: Fifths,
 ) {
   wait = recipe.wait()

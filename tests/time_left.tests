@@ -4,8 +4,8 @@ import waiting {
 }
 
 import ./helpers { agree, float, power_of_ten, step }
-import ./model { Drawn }
-import ./recipe { Recipe, every_kind }
+import ./wait_model { Drawn }
+import ./wait_recipe { WaitRecipe, every_kind }
 
 type Tenths = Int where 1 <= it <= 999
 
@@ -110,7 +110,7 @@ test "a time left that floats can't find is refused" {
   expect unheld.chance_within(1.0, elapsed: 1.0) fails BeyondFloats {}
 }
 
-test "with no time elapsed, the answers are the wait's own" (recipe: Recipe, tenths: Tenths) {
+test "with no time elapsed, the answers are the wait's own" (recipe: WaitRecipe, tenths: Tenths) {
   (wait, asked) = (recipe.wait(), F64(tenths) / 10.0)
   for elapsed in [0.0, -0.0] {
     expect wait.chance_within(asked / 10.0, elapsed) == wait.chance_by(asked / 10.0)
@@ -132,7 +132,7 @@ fn expect_share_of_deadlines(wait: Wait, percent: F64, elapsed: F64) {
 }
 
 test "a random wait's time left agrees with its deadlines" (
-  recipe: Recipe,
+  recipe: WaitRecipe,
   percent: Tenths,
   elapsed: Tenths,
 ) {

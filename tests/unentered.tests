@@ -5,8 +5,8 @@ import waiting {
 }
 
 import ./helpers { agree, power_of_ten }
-import ./plan { Plan }
-import ./recipe { Recipe }
+import ./task_recipe { TaskRecipe }
+import ./wait_recipe { WaitRecipe }
 
 fn two_hours() -> Wait { waiting.step(Fraction(7_200), Fraction(75)) }
 
@@ -41,7 +41,7 @@ fn before_and_beside(first: Wait, wait: Wait) -> Wait {
 }
 
 test "a wait's answers are those that it has without its unused stages" (
-  recipe: Recipe,
+  recipe: WaitRecipe,
   unused: Unused,
   tenths: Tenths,
 ) {
@@ -62,8 +62,8 @@ fn after_sure_task(fallbacks: [Task], then: Task) -> Task {
   in_order([with_fallbacks([task(exponential(Fraction(3)), Fraction(0))] + fallbacks), then])
 }
 
-test "so are a task's" (plan: Plan, unused: Unused, tenths: Tenths) {
-  made = plan.build().task
+test "so are a task's" (recipe: TaskRecipe, unused: Unused, tenths: Tenths) {
+  made = recipe.build().task
   plain = after_sure_task([], made)
   padded = after_sure_task([task(unused.wait(), Fraction(1, 2))], made)
   expect padded.stage_count() == plain.stage_count() + unused.stages

@@ -1,4 +1,5 @@
-// A slow and plain version of the mathematics, which shares only its fractions with the package.
+// A slow and plain version of a wait, for networks of four stages that tests draw. It shares only
+// its fractions with the package.
 import waiting { Branch, Fraction, Stage, Wait, network }
 
 pub type Weight = Int where 0 <= it <= 2

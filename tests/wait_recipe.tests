@@ -2,7 +2,7 @@
 import waiting { Fraction, TooManyStages, Wait }
 
 import ./helpers { branch }
-import ./model { Drawn }
+import ./wait_model { Drawn }
 
 type Small = Int where 1 <= it <= 3
 type Slot = Int where 0 <= it <= 2
@@ -22,12 +22,12 @@ pub type Combination =
 // Combines the wait so far with one of the simple waits or an earlier result, on either side.
 pub data Join { how: Combination, other: Slot, other_is_first: Bool, failure: Quarters }
 
-pub data Recipe { simple: [Simple; 3], joins: List<Join> } where joins.size <= 3
+pub data WaitRecipe { simple: [Simple; 3], joins: List<Join> } where joins.size <= 3
 
 // A join that would pass this is left out, which keeps exact answers quick.
 const most_stages = 24
 
-pub fn Recipe.wait(self) -> Wait {
+pub fn WaitRecipe.wait(self) -> Wait {
   var made = @simple.map(simple => simple.wait())
   for join in @joins {
     (last, other) = (made[made.size - 1], made[made.size - 1 - join.other])

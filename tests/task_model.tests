@@ -5,25 +5,25 @@ import waiting { Fraction, Outcome }
 import ./helpers { float }
 
 // `rates[i][j]` is the rate from stage i to stage j. Two more columns are for success and failure.
-pub data Plain { start: List<Fraction>, rates: List<List<Fraction>> }
+pub data PlainTask { start: List<Fraction>, rates: List<List<Fraction>> }
 
-pub fn Plain.size(self) -> Size { @start.size }
+pub fn PlainTask.size(self) -> Size { @start.size }
 
-fn Plain.column(self, outcome: Outcome) -> Size { @size() + Int(outcome is :failure) }
+fn PlainTask.column(self, outcome: Outcome) -> Size { @size() + Int(outcome is :failure) }
 
-fn blank(size: Size) -> Plain {
-  Plain {
+fn blank(size: Size) -> PlainTask {
+  PlainTask {
     start: List.filled(size, Fraction(0)),
     rates: List.filled(size, List.filled(size + 2, Fraction(0))),
   }
 }
 
-fn Plain.add(edit self, from: Size, to: Size, rate: Fraction) {
+fn PlainTask.add(edit self, from: Size, to: Size, rate: Fraction) {
   @rates[from][to] = @rates[from][to].add(rate)
 }
 
 // A wait is a task that never fails, and this gives one a failure chance.
-pub fn Plain.failing(self, chance: Fraction) -> Plain {
+pub fn PlainTask.failing(self, chance: Fraction) -> PlainTask {
   var made = self
   for edit row in made.rates {
     row[@size() + 1] = row[@size()].mul(chance)
@@ -33,7 +33,7 @@ pub fn Plain.failing(self, chance: Fraction) -> Plain {
   made
 }
 
-pub fn Plain.with_timeout(self, timer: Plain) -> Plain {
+pub fn PlainTask.with_timeout(self, timer: PlainTask) -> PlainTask {
   var made = blank(@size() * timer.size())
   for j in 0..timer.size() {
     for i in 0..@size() {
@@ -53,7 +53,7 @@ pub fn Plain.with_timeout(self, timer: Plain) -> Plain {
 }
 
 // Runs `next` after the runs that have this outcome.
-pub fn Plain.then(self, outcome: Outcome, next: Plain) -> Plain {
+pub fn PlainTask.then(self, outcome: Outcome, next: PlainTask) -> PlainTask {
   var made = blank(@size() + next.size())
   for i, row in @rates {
     made.start[i] = @start[i]
@@ -71,7 +71,7 @@ pub fn Plain.then(self, outcome: Outcome, next: Plain) -> Plain {
   made
 }
 
-pub fn Plain.repeat(self, pause: Plain?) -> Plain {
+pub fn PlainTask.repeat(self, pause: PlainTask?) -> PlainTask {
   // One round is an attempt, and the pause if that fails. A round that fails starts another.
   var made = if pause is some(wait) { @then(:failure, wait.failing(Fraction(1))) } else { self }
   failed = made.column(:failure)
@@ -83,7 +83,7 @@ pub fn Plain.repeat(self, pause: Plain?) -> Plain {
   made
 }
 
-pub fn Plain.repeat_up_to(self, attempts: Int, pause: Plain?) -> Plain {
+pub fn PlainTask.repeat_up_to(self, attempts: Int, pause: PlainTask?) -> PlainTask {
   if attempts == 1 { return self }
   rest = @repeat_up_to(attempts - 1, pause)
   @then(:failure, if pause is some(first) { first.then(:success, rest) } else { rest })
@@ -91,7 +91,7 @@ pub fn Plain.repeat_up_to(self, attempts: Int, pause: Plain?) -> Plain {
 
 // Returns the means of the time to the powers 0, 1 and 2, where a run with the other outcome counts
 // as 0. So the first is the chance of this outcome.
-pub fn Plain.partial_moments(self, outcome: Outcome) -> List<Fraction> {
+pub fn PlainTask.partial_moments(self, outcome: Outcome) -> List<Fraction> {
   var gains = @rates.map(row => row[@column(outcome)]), found = List<Fraction>()
   for order in 1..=3 {
     values = @solve(gains)
@@ -105,7 +105,7 @@ pub fn Plain.partial_moments(self, outcome: Outcome) -> List<Fraction> {
 // Returns the chance of having this outcome by the time. It takes steps that are short beside every
 // stage, each by its Taylor series. A path through 18 stages only shows up in the 18th term, so
 // it takes 20 more.
-pub fn Plain.chance_by(self, outcome: Outcome, time: F64) -> F64 {
+pub fn PlainTask.chance_by(self, outcome: Outcome, time: F64) -> F64 {
   rates = @rates.map(row => row.map(float))
   steps = 1 + (4.0 * time * (rates.map(row => row.sum()).max() else 0.0)).to_int_clamped(0, 1 << 30)
 
@@ -131,7 +131,7 @@ pub fn Plain.chance_by(self, outcome: Outcome, time: F64) -> F64 {
 }
 
 // Solves speed * x = gain + rates * x, by Gauss-Jordan elimination.
-fn Plain.solve(self, gains: [Fraction]) -> List<Fraction> {
+fn PlainTask.solve(self, gains: [Fraction]) -> List<Fraction> {
   size = @size()
   var rows = @rates.map(row => row[..size].map(rate => Fraction(0).sub(rate)))
   for i, gain in gains {

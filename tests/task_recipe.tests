@@ -2,7 +2,7 @@
 import waiting { Fraction, Stage, Task, TooManyStages, Trapped, Wait }
 
 import ./helpers { branch }
-import ./plain { Plain }
+import ./task_model { PlainTask }
 
 type Speed = Int where 1 <= it <= 3
 type Slot = Int where 0 <= it <= 2
@@ -28,15 +28,15 @@ pub type Way =
 // or a pause.
 pub data Layer { way: Way, other: Slot, other_is_first: Bool, timing: Timing }
 
-pub data Plan { leaves: [Leaf; 3], layers: List<Layer> } where layers.size <= 5
+pub data TaskRecipe { leaves: [Leaf; 3], layers: List<Layer> } where layers.size <= 5
 
-pub data Twins { task: Task, plain: Plain }
+pub data Twins { task: Task, plain: PlainTask }
 
 // A layer that would pass this is left out, which keeps the plain version quick. Each of
 // `every_nesting` fits.
 const most_stages = 18
 
-pub fn Plan.build(self) -> Twins {
+pub fn TaskRecipe.build(self) -> Twins {
   var made = @leaves.map(leaf => leaf.build())
   for layer in @layers {
     (last, other) = (made[made.size - 1], made[made.size - 1 - layer.other])
@@ -113,7 +113,7 @@ fn Timing.wait(self) -> Wait {
   }
 }
 
-fn Timing.plain(self) -> Plain {
+fn Timing.plain(self) -> PlainTask {
   match @shape {
     :one_stage => plain_of([3], [[0, @speed, 0]])
     :two_stages => plain_of([3, 0], [[0, @speed, 0, 0], [0, 0, @speed, 0]])
@@ -121,8 +121,8 @@ fn Timing.plain(self) -> Plain {
   }
 }
 
-fn plain_of(thirds: [Int], rates: [List<Int>]) -> Plain {
-  Plain {
+fn plain_of(thirds: [Int], rates: [List<Int>]) -> PlainTask {
+  PlainTask {
     start: thirds.map(chance => Fraction(chance, 3)),
     rates: rates.map(row => row.map(rate => Fraction(rate))),
   }
@@ -140,7 +140,7 @@ pub fn every_nesting() -> List<Twins> {
 
   Way.all.flat_map(
     inner => Way.all.map(
-      outer => Plan {
+      outer => TaskRecipe {
         leaves,
         layers: [
           Layer { way: inner, other: 1, other_is_first: false, timing: row },
