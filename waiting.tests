@@ -23,13 +23,6 @@ test "a rate and a number of stages have to be above 0" {
   expect erlang(bad, Fraction(1)) fails Invalid.not_positive("the number of stages", value)
 }
 
-test "the stage limit can be reached and raised, but not passed" {
-  expect erlang(10_000, Fraction(1)).stage_count() == 10_000
-  expect erlang(10_001, Fraction(1)) fails TooManyStages { limit: 10_000, .. }
-  expect erlang(10_001, Fraction(1), stage_limit: 10_001).stage_count() == 10_001
-  expect erlang(Int.max_value(), Fraction(1)) fails TooManyStages { .. }
-}
-
 // The claims are about the mean and the variance that src/equations.stet defines. This checks that
 // the solver finds those: its answers from each stage have to meet the equations exactly.
 fn expect_first_step_equations(wait: Wait) {

@@ -1,6 +1,6 @@
 import waiting {
-  Fraction, Invalid, TooManyStages, Wait, erlang, exponential, float_win_chances, parallel, race,
-  retry, step, win_chances,
+  Fraction, Invalid, Wait, erlang, exponential, float_win_chances, parallel, race, retry, step,
+  win_chances,
 }
 
 import ./helpers { agree }
@@ -82,19 +82,6 @@ test "an empty race or parallel wait is refused" {
   expect parallel([]) fails Invalid.nothing_to_combine
   expect win_chances([]) fails Invalid.nothing_to_combine
   expect float_win_chances([]) fails Invalid.nothing_to_combine
-}
-
-test "races and parallel waits keep to the stage limit" {
-  both = [erlang(3, Fraction(1)), erlang(2, Fraction(1))]
-  expect race(both, 6).stage_count() == 6 and parallel(both, 11).stage_count() == 11
-  expect race(both, 5) fails TooManyStages { limit: 5, .. }
-  expect win_chances(both, 5) fails TooManyStages { limit: 5, .. }
-  expect parallel(both, 10) fails TooManyStages { limit: 10, .. }
-}
-
-test "a combination that could never be built is refused with its true size" {
-  message = "{race(List.filled(30, erlang(10, Fraction(1)))).stage_count()}" catch e { "{e}" }
-  expect message == "1{"0".repeat(30)} stages are needed, and stage_limit is 10000"
 }
 
 // Their rates share few factors, so the sum of them all has thousands of digits.

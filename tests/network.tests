@@ -1,4 +1,4 @@
-import waiting { Branch, Fraction, Invalid, Stage, TooManyStages, Trapped, network }
+import waiting { Branch, Fraction, Invalid, Stage, Trapped, network }
 
 import ./wait_model { Drawn, DrawnStage, Weight }
 
@@ -99,12 +99,6 @@ test "a start that falls short of 1 is refused, and so is an unknown stage that'
 
   typo = Branch { to: "b", chance: Fraction(0) }
   expect network(from("a"), [Stage { ..a, next: [typo] }]) fails Invalid.unknown_stage("b")
-}
-
-test "a network keeps to the stage limit" {
-  stages = [stage("a", ["b"]), stage("b", [])]
-  expect network(from("a"), stages, stage_limit: 2).stage_count() == 2
-  expect network(from("a"), stages, stage_limit: 1) fails TooManyStages { limit: 1, .. }
 }
 
 test "exact thirds make a trap, and rounded ones leave a way out" {

@@ -87,12 +87,6 @@ test "the ticks in the elapsed time may be too many for a float" {
   expect agree(wait.percentile_left(50.0, F64.max_value()), expected, 12)
 }
 
-test "a slow stage that can't be reached has no part in the time left" {
-  sure = task(retry(erlang(2, Fraction(1)), Fraction(1, 4)), Fraction(0))
-  wait = with_fallbacks([sure, task(exponential(Fraction(1, 1000)), Fraction(0))]).duration()
-  expect agree(wait.percentile_left(50.0, each(100.0, 1e6, 1e300)), 2.0 * (2.0).ln(), 12)
-}
-
 test "a long row is answered in time, however late it is" {
   elapsed = each(1e5, 1e300)
   found = erlang(2_000, Fraction(1)).chance_within(2.0, elapsed)

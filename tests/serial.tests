@@ -1,6 +1,6 @@
 import waiting {
-  Branch, Fraction, Invalid, Stage, TooManyStages, Trapped, Wait, erlang, exponential, network,
-  parallel, race, retry, retry_up_to, sequence,
+  Branch, Fraction, Invalid, Stage, Trapped, Wait, erlang, exponential, network, parallel, race,
+  retry, retry_up_to, sequence,
 }
 
 import ./wait_model { Drawn }
@@ -126,24 +126,4 @@ test "sequences and retries refuse what means nothing" {
     "the number of attempts",
     _,
   )
-}
-
-test "a retry is refused as invalid or as trapped before it's refused for its size" {
-  (three, needed) = (erlang(3, Fraction(1)), Fraction(3).numerator)
-  expect retry(three, Fraction(3, 2), stage_limit: 2) fails Invalid.not_a_chance(_)
-  expect retry(three, Fraction(1), stage_limit: 2) fails Trapped { stage: "stage 1" }
-  expect retry(three, Fraction(1, 2), stage_limit: 2) fails TooManyStages { needed, limit: 2 }
-}
-
-test "sequences and retries keep to the stage limit" {
-  three = erlang(3, Fraction(1))
-  two = erlang(2, Fraction(1))
-  half = Fraction(1, 2)
-  expect sequence([three, two], 5).stage_count() == 5
-  expect sequence([three, two], 4) fails TooManyStages { limit: 4, .. }
-  expect retry(three, half, two, 5).stage_count() == 5
-  expect retry(three, half, two, 4) fails TooManyStages { limit: 4, .. }
-  expect retry_up_to(3, three, half, two, 13).stage_count() == 13
-  expect retry_up_to(3, three, half, two, 12) fails TooManyStages { limit: 12, .. }
-  expect retry_up_to(Int.max_value(), three, half, two) fails TooManyStages { .. }
 }

@@ -1,4 +1,4 @@
-import waiting { Fraction, Invalid, TooManyStages, erlang, step, step_with_variance }
+import waiting { Fraction, Invalid, erlang, step, step_with_variance }
 
 type Part = Int where 1 <= it <= 30
 
@@ -44,16 +44,6 @@ test "a step that equal stages can't make has a last stage that's sometimes skip
 test "a huge spread still takes two stages" {
   wait = step(Fraction(1, Int.max_value()), Fraction(Int.max_value()))
   expect wait.stage_count() == 2 and wait.mean() == Fraction(1, Int.max_value())
-}
-
-test "a spread that's too narrow for the stage limit is refused" {
-  expect step(Fraction(100), Fraction(1)).stage_count() == 10_000
-  expect step(Fraction(1), Fraction(2), stage_limit: 1) fails TooManyStages { .. }
-  expect step(Fraction(1), Fraction(2), stage_limit: 2).stage_count() == 2
-  expect step(Fraction(1), Fraction(1), stage_limit: 1).stage_count() == 1
-
-  message = "{step(Fraction(1), Fraction(1, 1_000_000_000_000)).stage_count()}" catch e { "{e}" }
-  expect message == "1000000000000000000000000 stages are needed, and stage_limit is 10000"
 }
 
 test "a mean and a spread have to be above 0" {

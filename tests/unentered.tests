@@ -75,6 +75,12 @@ test "so are a task's" (recipe: TaskRecipe, unused: Unused, tenths: Tenths) {
   }
 }
 
+test "a slow stage that can't be reached has no part in the time left" {
+  sure = task(retry(erlang(2, Fraction(1)), Fraction(1, 4)), Fraction(0))
+  wait = with_fallbacks([sure, task(exponential(Fraction(1, 1000)), Fraction(0))]).duration()
+  expect agree(wait.percentile_left(50.0, each(100.0, 1e6, 1e300)), 2.0 * (2.0).ln(), 12)
+}
+
 // Solving these 4,096 stages would take over a minute.
 test "unused loops don't hold up an endless deadline" {
   loops = race(List.filled(12, retry(erlang(2, Fraction(1)), Fraction(1, 5))))

@@ -1,8 +1,7 @@
 // Tasks whose answers were worked out elsewhere.
 import waiting {
-  Branch, Fraction, Invalid, Outcome, Stage, Task, TooManyStages, Trapped, Wait, exponential,
-  in_order, network, race, repeat, retry, repeat_up_to, sequence, task, with_fallbacks,
-  with_timeout,
+  Branch, Fraction, Invalid, Outcome, Stage, Task, Trapped, Wait, exponential, in_order, network,
+  race, repeat, retry, repeat_up_to, sequence, task, with_fallbacks, with_timeout,
 }
 
 import ./helpers { agree, power_of_ten, row, step }
@@ -84,20 +83,6 @@ test "a login that's followed by a sure failure can only be repeated with a cap"
   capped = repeat_up_to(3, doomed)
   expect capped.stage_count() == 6 and capped.chance(:success) == Fraction(0)
   expect capped.duration().mean() == Fraction(9, 4)
-}
-
-test "the stages of a task and its timer multiply, up to the limit" {
-  long = sure(row(100))
-  expect with_timeout(long, row(100)).stage_count() == 10_000
-  needed = Fraction(10_100).numerator
-  expect with_timeout(long, row(101)) fails TooManyStages { needed, limit: 10_000 }
-  expect with_timeout(long, row(101), stage_limit: 10_100).stage_count() == 10_100
-}
-
-test "a billion attempts are refused at once" {
-  needed = Fraction(2_000_000_000).numerator
-  expect repeat_up_to(1_000_000_000, timed()) fails TooManyStages { needed, limit: 10_000 }
-  expect repeat_up_to(Int.max_value(), timed(), pause: row(3)) fails TooManyStages { .. }
 }
 
 test "ten attempts all but never fail" {
