@@ -26,7 +26,7 @@ test "a percentile on a level stretch is right or refused" {
   expect_right_or_refused(retried(2, Fraction(9, 10)), 10.0, 147.1443)
 }
 
-test "so is a percentile of the time left" {
+test "a percentile of the time left on a level stretch is right or refused" {
   set_time_limit(120s)
   (elapsed, (percent, whole)) = (each(0.0, 5.0, 50.0), each((95.0, 147.3141), (99.75, 248.6017)))
   found = retried(2, Fraction(1, 20)).percentile_left(percent, elapsed) catch BeyondFloats(_) {
@@ -80,7 +80,7 @@ test "a percentile allows for more rounding over a long time" {
 }
 
 // One run in twenty takes a pause that's some 1e12 times as long as an attempt.
-test "a level stretch is refused when rates are far apart too, and its ends are answered" {
+test "a level stretch is refused when rates are far apart, and its ends are answered" {
   pause = erlang(20, Fraction(1, 100_000_000_000))
   wait = retry_up_to(2, erlang(2, Fraction(1)), Fraction(1, 20), pause)
   expect wait.percentile(95.0) fails BeyondFloats {}

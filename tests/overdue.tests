@@ -101,7 +101,7 @@ test "a long row beside a slow rival is answered in time" {
   expect agree(raced.chance_within(2.0, elapsed: 1e6), 1.0 - lasting, 11)
 }
 
-test "rates that only differ by rounding are answered in time too" {
+test "a late job whose rates only differ by rounding is answered in time" {
   // Each stage's rate of 1 is split among three ways out, whose floats add up to a little less.
   stages = List.filled_by(2_000, i => Stage {
     name: "{i}",

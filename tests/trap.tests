@@ -86,7 +86,9 @@ test "a network is refused just if it can enter a trap, and a stage in the trap 
   expect 750 < refused < 2250
 }
 
-test "the same holds from any seed" (seed: u64) {
+test "a network from any seed is refused just if it can enter a trap, and names a stage in it" (
+  seed: u64,
+) {
   var rng = random.new(seed)
   _ = expect_right_name(Sketch.draw(edit rng))
 }

@@ -19,7 +19,7 @@ test "a fast fallback that's never needed doesn't hold up a task's deadline or i
   expect made.duration().percentile(50.0).to_fixed(2) == "7199.74"
 }
 
-test "nor does a fast pause that's never taken hold up a wait's deadline" {
+test "a fast pause that's never taken doesn't hold up a wait's deadline" {
   set_time_limit(60s)
   wait = retry(two_hours(), Fraction(0), pause: exponential(Fraction(1_000)))
   expect wait.stage_count() == 9_217
@@ -62,7 +62,11 @@ fn after_sure_task(fallbacks: [Task], then: Task) -> Task {
   in_order([with_fallbacks([task(exponential(Fraction(3)), Fraction(0))] + fallbacks), then])
 }
 
-test "so are a task's" (recipe: TaskRecipe, unused: Unused, tenths: Tenths) {
+test "a task's deadlines are those that it has without its unused stages" (
+  recipe: TaskRecipe,
+  unused: Unused,
+  tenths: Tenths,
+) {
   made = recipe.build().task
   plain = after_sure_task([], made)
   padded = after_sure_task([task(unused.wait(), Fraction(1, 2))], made)
