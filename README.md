@@ -62,6 +62,12 @@ The last two count only the runs that haven't finished after the elapsed time, a
 | `Invalid` | An argument means nothing, such as a negative rate or elapsed time, an unknown stage or an outcome that has no chance. |
 | `BeyondFloats` | A float can't hold the answer or the fastest rate, or a deadline, a further time or a percentile is some 1e80 times as long as the fastest stage, and the wait may not be over by then. Or a percentile is on a [level stretch](#level-stretches). |
 
+### The shape of a step
+
+A mean and a spread don't fix a distribution, so the package chooses one, and your deadlines and percentiles depend on that choice. A step is a row of equal stages, except that the last may be slower and is then sometimes skipped. With a small spread, that's close to a gamma distribution.
+
+**The shape matters most when the spread is far above the mean.** The step is then one quick stage, which a very slow one follows now and then. For 10 ± 30 (a mean of 10 and a spread of 30), the 95th percentile is 25.5, where a gamma distribution's is 57.6. If you know more about such a step's shape, describe it with `network`.
+
 ## Tasks
 
 A wait only finishes. A *task* takes a random time, and ends in `:success` or in `:failure`. Here a cache falls back on a query, which has a timeout and gets three attempts.
@@ -96,7 +102,7 @@ fn main() {
 | Again until it succeeds | `repeat(a, pause: p)` | a + p |
 | The same, but failing when n attempts have | `repeat_up_to(n, a, pause: p)` | n × a + (n − 1) × p |
 
-These nest freely. A timer or a pause is any wait, the pause is optional, and each attempt starts afresh, with its timers. Stages count even if they can never be reached, and each call but `task` takes a `stage_limit`.
+These nest freely. A timer or a pause is any wait. The pause is optional and only comes between attempts, each of which starts afresh, with its timers. Stages count even if they can never be reached, and each call but `task` takes a `stage_limit`.
 
 | To ask | Exactly | In floats |
 |-|-|-|
@@ -137,19 +143,14 @@ So a percentile is refused when you ask for the 95th, say, and exactly 5% of wai
 
 ### Time and memory
 
-Most questions about 10,000 stages take between a few milliseconds and a few seconds. One about the time left usually takes up to about twice as long as a deadline or a percentile does for the whole time, elapsed and left. The limit counts stages and not work, and these cost more:
+Most questions about 10,000 stages take a few seconds at most, and the time left usually takes up to twice as long as a deadline. But the limit counts stages and not work, so a wait or a task that fits can still take hours or run out of memory. These are the slow cases.
 
-- **Exact answers with thousands of digits.** The variance of two retried steps in parallel takes 1 s at 650 stages and 45 s at 2,500. In floats it takes 0.1 s at 9,500. The mean of up to 2,000 attempts takes 4 s if the failure chance has 15 digits.
-- **A task's `chance` and `duration_given`,** which are exact answers too, even if you only ask the wait for floats. For a step of 50 ± 40 with a timer of 140 ± 2 (9,800 stages), each takes 25 s. With a loop inside the timeout, they can take minutes. `float_chance` and `chance_by` take under a second on both.
-- **Many loops side by side,** even in floats. The mean of a race of eleven retried steps (2,048 stages) takes 10 s, and that grows with the cube of the stages.
-- **Deadlines and percentiles that are long beside the fastest stage.** The work is the lesser of stages × fastest rate × deadline and the cube of the stages. Stages that no run can enter are left out of that, though they count toward the limit.
-  - With rates a billion apart, 300 stages take 0.5 s, 1,000 take 9 s and 300 MB, and 2,000 take a minute and 1.3 GB. Ten thousand would take hours and over 30 GB, so leave out a step that's too short to matter.
-  - A loop is followed until the deadline, or until its chance of still running is below 1e-300. For a retried step of 10,000 stages, a deadline of five means takes 6 s, and a very distant one takes 10 minutes.
-- **The time left for a job that's absurdly late,** with a chance below 1e-15 of lasting so long. It's always answered, even if that chance is too small for a float, but the wait may have to be followed on where a deadline would stop.
-  - If one stage is clearly the slowest, that takes no more than about twice what the deadline does, and often far less. For 99 ± 1 and then one stage of rate 1/12, with 100,000 elapsed, it takes 0.1 s. It can take several times what the deadline does if other stages are nearly as slow, or if a loop goes through that stage, outlasts it or is repeated dozens of times.
-  - One step of 10,000 stages takes under a second, however late it is.
-  - With a long loop, or several equally slow stages beside faster ones, the work may go on growing as it does for a long deadline. Two steps in parallel can be like that: 0.97 ± 0.1 beside 9,600 ± 1,000, with 1e300 elapsed, takes minutes or more. For two unlike steps in a row, a thousand means take 0.6 s at 500 stages, 9 s at 2,000 and 2 minutes at 10,000. A billion means take 1 s at 500 and a minute at 2,000, and would take hours at 10,000.
-- **A network with many start stages,** after one with many ways to finish, since each pair of those is linked. A `retry` of a network that has both is solved in the cube of their number: with 500, the mean takes 0.5 s in floats and 15 s exactly.
+- **Exact answers can take minutes** at a few thousand stages, since their fractions grow to thousands of digits. A task's `chance` and `duration_given` are exact too. Use the `float_` calls and `chance_by`, which usually take under a second.
+- **Rates that are far apart slow down deadlines and percentiles.** With rates a billion apart, 300 stages take under a second, 2,000 take a minute and over 1 GB, and 10,000 would take hours and over 30 GB. Leave out a step that's too short to matter.
+- **A distant deadline on a long loop can take ten minutes,** and so can the time left for a job that's absurdly late, with a chance below 1e-15 of lasting so long. That job is always answered, and usually quickly if one stage is clearly the slowest, but at worst it takes hours. Ask about times within a few means, or use fewer stages.
+- **Many loops side by side are slow, even in floats.** The mean of a race of eleven retried steps takes 10 s, and each further one takes about eight times as long. Networks with hundreds of ways to start and to finish are also slow to retry or to put in a row. Use fewer loops, or fewer ways in and out.
+
+The easiest way to have fewer stages is to widen the narrowest spread, since twice the spread takes a quarter of the stages.
 
 ## What's proved
 
@@ -186,23 +187,20 @@ Most questions about 10,000 stages take between a few milliseconds and a few sec
 
 **Fractions.** `add`, `sub`, `mul`, `div`, `compare` and `ceil` are exact. That `==` finds equal fractions equal is only tested, as is converting to and from floats.
 
-**Where the proofs stop.** They cover the calls that return or are refused, and the package isn't proved free of panics. Two things above hold because they're checked on every call, with a panic if the check fails:
-
-- The paths and the counts of stages for a `network`, a `repeat` and a `duration_given`.
-- That canceling a fraction's common factor leaves no remainder.
+**Where the proofs stop.** They cover the calls that return or are refused, and the package isn't proved free of panics. Two things above hold because they're checked on every call, with a panic if the check fails. One is the paths and the counts of stages for a `network`, a `repeat` and a `duration_given`. The other is that canceling a fraction's common factor leaves no remainder.
 
 ## What's only tested
 
-- That `mean()`, `variance()` and `moments(n)` are right. On waits of every kind and on random combinations of them, the first three moments are put back into the equations, and a sequence's mean and variance are compared with the sums of its parts'.
-- That a network is built as it's described, that it's only refused as trapped if it is, and that the stage named is in the trap itself. These are compared with plain models, on every way to link three stages and on random networks of up to eight.
-- The moments of races, parallel waits and retries, and that the chances of winning add up to 1, against formulas and identities.
-- Deadlines, percentiles and all other float answers, against formulas and the exact answers, with rates from 1e-330 to 1e330.
-- That a percentile is right to one part in a million, and is only refused as level where it is, against a formula for retried rows of stages. The allowance for rounding comes from measurements, and isn't a proved bound.
-- The time left, against formulas for elapsed times up to the largest float, and against the deadlines of waits of every kind. With no time elapsed, it's compared with the wait's own answers. The shortcut for a single slowest stage is compared with following the wait all the way.
-- All of a task's chances, times and deadlines, and when a repeat is trapped. These are compared with a plain version, on each way of building inside each other way and on random nestings. Which stage is named is tested on examples.
-- That a task's mean is exactly the means of its outcomes, weighted by their chances, on the same tasks and on some at the stage limit.
-- That stages that can't be entered change no deadline, percentile or time left and add little to their cost, and that the order of a race's entrants makes little difference to its cost.
-- That each call's limit is 10,000 by default, and the sizes that a refusal reports.
-- That hubs, trees and a short loop beside a long one are solved without linking every stage to every other.
-- That fractions are in lowest terms, which `==` relies on.
-- What the examples above and the demos print, which scripts in test/ check.
+- `mean()`, `variance()` and `moments(n)` are tested on waits of every kind and on random combinations of them. The first three moments are put back into the equations, and a sequence's mean and variance are compared with the sums of its parts'.
+- Networks are compared with plain models, on every way to link three stages and on random networks of up to eight. Those check that a network is built as it's described, that it's only refused as trapped if it is, and that the stage named is in the trap itself.
+- Formulas and identities check the moments of races, parallel waits and retries, and that the chances of winning add up to 1.
+- Deadlines, percentiles and all other float answers are compared with formulas and the exact answers, with rates from 1e-330 to 1e330.
+- A formula for retried rows of stages checks that a percentile is right to one part in a million, and is only refused as level where it is. The allowance for rounding comes from measurements, and isn't a proved bound.
+- The time left is compared with formulas for elapsed times up to the largest float, and with the deadlines of waits of every kind. With no time elapsed, it's compared with the wait's own answers. The shortcut for a single slowest stage is compared with following the wait all the way.
+- A plain version of tasks checks all of their chances, times and deadlines, and when a repeat is trapped. It's run on each way of building inside each other way, and on random nestings. Which stage is named is tested on examples.
+- The same tasks, and some at the stage limit, check that a task's mean is exactly the means of its outcomes, weighted by their chances.
+- Tests check that stages that can't be entered change no deadline, percentile or time left and add little to their cost, and that the order of a race's entrants makes little difference to its cost.
+- Each call is tested for its default limit of 10,000, and for the sizes that its refusal reports.
+- Tests check that hubs, trees and a short loop beside a long one are solved without linking every stage to every other.
+- Random fractions are checked to be in lowest terms, which `==` relies on.
+- Scripts in test/ check what the examples above and the demos print.
