@@ -170,9 +170,9 @@ fn Layout.add(edit self, part: Chain, exits: Exits) {
   (size, offset) = (part.size(), @stages.size)
   for stage, moves in part.stages {
     invariant @stages.size == offset + stage and @finish == old @finish
-
-    // Every stage so far leads on, and those of this part are as `holds_part` wants them.
     invariant if stays_ordered { @is_ordered() }
+
+    // The part's stages so far are as `holds_part` wants them, which a sequence's mean rests on.
     invariant if exits is :same(entries) {
       every i in 0..stage {
         ways_out(@stages[offset + i])
