@@ -1,6 +1,6 @@
 import waiting {
-  Branch, Fraction, Invalid, Stage, Trapped, Wait, erlang, exponential, network, parallel, race,
-  retry, retry_up_to, sequence,
+  Branch, Fraction, Invalid, Stage, Trapped, Wait, exponential, network, parallel, race, retry,
+  retry_up_to, sequence,
 }
 
 import ./wait_model { Drawn }
